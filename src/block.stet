@@ -1,0 +1,114 @@
+// The neighborhood, as the operator's list describes it.
+import csv
+import unicode
+
+// Far more than any generator gives. The bound keeps sums and products of currents in range.
+pub type Amps = Int where 0 <= it <= 1_000_000
+pub type PositiveAmps = Amps where it >= 1
+
+pub table Phase | letter: Str {
+  a             | "A"
+  b             | "B"
+  c             | "C"
+}
+
+pub Phase is Shown {
+  fn text(self) -> Text { @letter }
+}
+
+pub Phase is FromText {
+  misfit = "must be A, B or C"
+
+  fn read(text: Str) -> Phase? { Phase.from_name(text.lower_ascii()) }
+}
+
+pub type Priority = high | normal | low
+
+pub data Building {
+  name: Text,
+  phase: Phase,
+  amps: PositiveAmps,   // What it draws once it has settled.
+  surge: PositiveAmps,  // What it draws at first.
+  kind: Text = "",      // Buildings of one kind are expected to surge alike.
+  priority: Priority = :normal,
+}
+
+pub data BadList { reason: Text }
+
+data Row {
+  name: Text,
+  phase: Phase,
+  amps: PositiveAmps,
+  surge: PositiveAmps,
+  kind: Text?,
+  priority: Priority?,
+}
+
+Row is csv.Csv
+
+const required_columns: [Str] = ["name", "phase", "amps", "surge"]
+const optional_columns: [Str] = ["kind", "priority"]
+
+// Reads a CSV file that has a row for each building.
+pub fn parse(text: Str) -> List<Building> {
+  read_rows(text) catch e {
+    match e {
+      BadList(problem) => fail problem
+      csv.ParseError(problem) => fail BadList { reason: "{problem}" }
+      csv.RecordError(problem) => fail BadList { reason: "{problem}" }
+    }
+  }
+}
+
+fn read_rows(text: Str) -> List<Building> {
+  var reader = csv.named_reader(text, ',')
+  reader.rename_columns(name => name.trim().lower_ascii())
+  check_columns(reader.names)
+
+  options = csv.RecordOptions { allow_missing: optional_columns, trim_cells: true }
+  var buildings = List<Building>(), names = Set<Text>()
+  while reader.next() {
+    row = reader.decode<Row>(options)
+    if row.mistake() is some(mistake) { fail BadList { reason: "line {reader.line}: {mistake}" } }
+    if not names.add(unicode.name_key(row.name)) {
+      fail BadList { reason: "line {reader.line}: {row.name} is listed twice" }
+    }
+
+    buildings.push(row.building())
+  }
+
+  buildings
+}
+
+// An unknown column is refused, since a misspelled "priority" would send a clinic to the back.
+fn check_columns(names: [Text]) {
+  for column in required_columns {
+    if not names.any(name => name == column) {
+      fail BadList { reason: "there's no \"{column}\" column" }
+    }
+  }
+
+  for name in names {
+    if not required_columns.has(name) and not optional_columns.has(name) {
+      fail BadList { reason: "\"{name}\" isn't a known column" }
+    }
+  }
+}
+
+fn Row.mistake(self) -> Text? {
+  if unicode.trim(@name).is_empty() { return "the name is blank" }
+  if @name.chars.any(c => c < ' ') { return "the name has a control character" }
+  if @surge < @amps { return "surge is less than amps" }
+  none
+}
+
+fn Row.building(self) -> Building {
+  Building {
+    name: @name,
+    phase: @phase,
+    amps: @amps,
+    surge: @surge,
+    kind: unicode.name_key(@kind else ""),
+    priority: @priority else :normal,
+  }
+}

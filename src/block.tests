@@ -1,0 +1,39 @@
+fn refusal(text: Str) -> Text {
+  _ = parse(text) catch e { return e.reason }
+  "accepted"
+}
+
+fn row_refusal(rows: Str) -> Text { refusal("name,phase,amps,surge\n{rows}") }
+
+test "reads columns in any order, with spaces and capitals" {
+  expect parse("Phase, name, surge, amps, kind, priority\nb, عيادة, 30, 12, Clinic, high\n")
+    == [Building { name: "عيادة", phase: :b, amps: 12, surge: 30, kind: "clinic", priority: :high }]
+}
+
+test "kind and priority may be blank or left out" {
+  text = each("name,phase,amps,surge\nX,A,5,5", "name,phase,amps,surge,kind,priority\nX,A,5,5,,")
+  expect parse(text) == [Building { name: "X", phase: :a, amps: 5, surge: 5 }]
+}
+
+test "refuses a header that lacks a column or has a stray one" {
+  expect refusal("") == `there's no "name" column`
+  expect refusal("name,phase,amps\n") == `there's no "surge" column`
+  expect refusal("name,phase,amps,surge,priorty\n") == `"priorty" isn't a known column`
+}
+
+test "refuses a bad row, and names its line" {
+  expect row_refusal("Saab,A,5,9\nSAAB ,B,5,9") == "line 3: SAAB is listed twice"
+  expect row_refusal(" ,A,5,9") == "line 2: the name is blank"
+  expect row_refusal("\"a\nb\",A,5,9") == "line 2: the name has a control character"
+  expect row_refusal("X,A,9,5") == "line 2: surge is less than amps"
+  expect row_refusal("X,D,5,9").contains("must be A, B or C")
+  expect row_refusal(each("X,A,0,9", "X,A,-1,9", "X,A,2.5,9", "X,A,5,1000001", "X,A,5"))
+    .contains("line 2")
+}
+
+test "a damaged list is read or refused, and never crashes" (position: u8, byte: Ascii?) {
+  var bytes = copy "name,phase,amps,surge,kind,priority\n\"X, Y\",A,5,9,shop,low\nZ,c,1,1,,\n".bytes
+  at = Int(position) % bytes.size
+  if byte is some(other) { bytes[at] = other } else { bytes.truncate(at) }
+  _ = refusal(bytes.utf8_lossy())
+}
