@@ -1,0 +1,75 @@
+// The generator's limits, and whether a predicted load keeps within them.
+import ./block { Amps, Phase, PositiveAmps }
+
+pub data Limits {
+  per_phase: PositiveAmps,  // The most that any one phase may carry.
+  imbalance: Amps,          // The most that any phase may be ahead of another.
+}
+
+// A current on each phase.
+pub data Loads { a: Int = 0, b: Int = 0, c: Int = 0 }
+
+pub fn Loads.on(self, phase: Phase) -> Int {
+  match phase {
+    :a => @a
+    :b => @b
+    :c => @c
+  }
+}
+
+pub fn Loads.plus(self, phase: Phase, amps: Int) -> Loads {
+  match phase {
+    :a => Loads { ..self, a: @a + amps }
+    :b => Loads { ..self, b: @b + amps }
+    :c => Loads { ..self, c: @c + amps }
+  }
+}
+
+// Surges fade and switches go silent, so each phase's load is only known to lie in a range.
+pub data Forecast { least: Loads = Loads {}, most: Loads = Loads {} }
+
+// A building that's told to start may draw its whole surge, or nothing at all.
+pub fn Forecast.with_start(self, phase: Phase, surge: Int) -> Forecast {
+  Forecast { least: @least, most: @most.plus(phase, surge) }
+}
+
+pub type Breach =
+  | overload(phase: Phase, load: Int)
+  | imbalance(ahead: Phase, behind: Phase, gap: Int)
+
+pub spec fn allows(limits: Limits, forecast: Forecast) -> Bool {
+  every phase: Phase {
+    forecast.most.on(phase) <= limits.per_phase and every other: Phase {
+      other == phase or forecast.most.on(phase) - forecast.least.on(other) <= limits.imbalance
+    }
+  }
+}
+
+// Returns a way in which the forecast could break the limits, or none if it can't.
+pub fn Limits.breach(self, forecast: Forecast) -> Breach? {
+  claim (result is none) == allows(self, forecast)
+
+  for phase in Phase.all {
+    load = forecast.most.on(phase)
+    if load > @per_phase { return :overload(phase, load) }
+  }
+
+  for ahead in Phase.all {
+    for behind in Phase.all {
+      gap = forecast.most.on(ahead) - forecast.least.on(behind)
+      if ahead != behind and gap > @imbalance { return :imbalance(ahead, behind, gap) }
+    }
+  }
+
+  none
+}
+
+// Wherever the real loads fall in a forecast that passed, they can't hurt the generator.
+pub proof fn no_real_load_hurts(limits: Limits, forecast: Forecast, real: Loads) {
+  require limits.breach(forecast) is none
+  require forecast.least.a <= real.a <= forecast.most.a
+  require forecast.least.b <= real.b <= forecast.most.b
+  require forecast.least.c <= real.c <= forecast.most.c
+  claim max(real.a, max(real.b, real.c)) <= limits.per_phase
+  claim max(real.a, max(real.b, real.c)) - min(real.a, min(real.b, real.c)) <= limits.imbalance
+}
