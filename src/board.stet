@@ -1,0 +1,94 @@
+// The switchboard, which has a circuit for each building and decides whether a switch may close.
+// A building's id is its position in the list.
+import ./block { Amps, Building, Phase }
+import ./circuit { Circuit, News }
+import ./supply { Forecast, Limits }
+
+pub type Board { pub readonly limits: Limits, pub readonly circuits: List<Circuit> }
+
+pub fn Board.new(buildings: [Building], limits: Limits) -> Board {
+  claim result.limits == limits and result.circuits.size == buildings.size
+  claim every id in 0..buildings.size {
+    result.circuits[id].stage is :waiting and result.circuits[id].phase == buildings[id].phase
+  }
+
+  Board { limits, circuits: buildings.map(building => Circuit { phase: building.phase }) }
+}
+
+spec fn most_on(circuits: [Circuit], phase: Phase) -> Int {
+  circuits.sum(each => if each.phase == phase { each.most() } else { 0 })
+}
+
+spec fn least_on(circuits: [Circuit], phase: Phase) -> Int {
+  circuits.sum(each => if each.phase == phase { each.least() } else { 0 })
+}
+
+spec fn are_within(circuits: [Circuit], limits: Limits) -> Bool {
+  every phase: Phase {
+    most_on(circuits, phase) <= limits.per_phase and every other: Phase {
+      other == phase or most_on(circuits, phase) - least_on(circuits, other) <= limits.imbalance
+    }
+  }
+}
+
+pub fn Board.forecast(self) -> Forecast {
+  claim every phase: Phase {
+    result.most.on(phase) == most_on(@circuits, phase)
+      and result.least.on(phase) == least_on(@circuits, phase)
+  }
+
+  var forecast = Forecast {}
+  for id, each in @circuits {
+    invariant every phase: Phase {
+      forecast.most.on(phase) == most_on(@circuits[..id], phase)
+        and forecast.least.on(phase) == least_on(@circuits[..id], phase)
+    }
+
+    forecast = Forecast {
+      least: forecast.least.plus(each.phase, each.least()),
+      most: forecast.most.plus(each.phase, each.most()),
+    }
+  }
+
+  forecast
+}
+
+// Sets aside room for the building's surge, and lets its switch close, if that fits.
+pub fn Board.try_close(edit self, id: Size, surge: Amps) -> Bool {
+  require id < @circuits.size and @circuits[id].stage is :waiting
+
+  // With this building's whole surge counted, the board is within its limits.
+  claim if result { are_within(@circuits, @limits) }
+  claim if result {
+    @circuits[id].stage is :closing and @circuits[id].most() == surge
+  }
+
+  // It's refused only if it doesn't fit, and nothing else changes.
+  claim result
+    == supply.allows(@limits, (old self).forecast().with_start(old @circuits[id].phase, surge))
+  claim if not result { @circuits == old @circuits }
+  claim @circuits.size == old @circuits.size and @limits == old @limits
+  claim @circuits[id].phase == old @circuits[id].phase
+  claim every other in 0..@circuits.size {
+    other == id or @circuits[other] == (old @circuits)[other]
+  }
+
+  if @limits.breach(@forecast().with_start(@circuits[id].phase, surge)) is not none { return false }
+  @circuits[id] = @circuits[id].told_to_close(surge)
+  true
+}
+
+pub fn Board.hear(edit self, id: Size, news: News) {
+  require id < @circuits.size
+
+  // News never closes a switch, and changes only the circuit that it's about.
+  claim @circuits[id] == (old @circuits[id]).after(news) and @circuits[id].stage is not :closing
+  claim @circuits.size == old @circuits.size and @limits == old @limits
+  claim every other in 0..@circuits.size {
+    other == id or @circuits[other] == (old @circuits)[other]
+  }
+
+  @circuits[id] = @circuits[id].after(news)
+}
+
+pub fn Board.is_busy(self) -> Bool { @circuits.any(each => each.stage.is_busy) }

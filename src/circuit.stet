@@ -1,0 +1,82 @@
+// What's known about one building's switch and meter, and how much it counts for.
+import ./block { Amps, Phase }
+
+pub const max_attempts = 3
+
+// A busy stage is one that news will soon change.
+pub table Stage | is_busy: Bool {
+  waiting       | false  // The switch is known to be open.
+  closing       | true   // It's being told to close.
+  silent        | true   // It didn't answer, and is being checked.
+  starting      | true   // It's closed, and the meter hasn't settled yet.
+  on            | false  // The meter has settled.
+  unmetered     | false  // It's closed, but the meter never settled.
+  unreachable   | false  // It never answered, so it may be open or closed.
+  given_up      | false  // It's still open after the last attempt.
+}
+
+pub type News = found_closed | found_open | no_answer | peaked(Amps) | settled(Amps) | never_settled
+
+// `predicted`, `peak` and `steady` are about the latest attempt to close the switch.
+pub data Circuit {
+  phase: Phase,
+  stage: Stage = :waiting,
+  attempts: Int = 0,
+  predicted: Amps = 0,
+  peak: Amps = 0,
+  steady: Amps = 0,
+}
+
+// The most that the building may be drawing.
+pub fn Circuit.most(self) -> Amps {
+  claim if @stage is :closing | :silent | :unreachable { result >= @predicted }
+
+  match @stage {
+    :waiting | :given_up => 0
+    :on => @steady
+    :closing | :silent | :starting | :unmetered | :unreachable => max(@predicted, @peak)
+  }
+}
+
+// What the building can be relied on to draw.
+pub fn Circuit.least(self) -> Amps {
+  claim result <= @most()
+  claim result == 0 or @stage is :on
+
+  if @stage is :on { @steady } else { 0 }
+}
+
+pub fn Circuit.told_to_close(self, surge: Amps) -> Circuit {
+  Circuit { phase: @phase, stage: :closing, attempts: @attempts + 1, predicted: surge }
+}
+
+pub fn Circuit.after(self, news: News) -> Circuit {
+  // A load stops counting in full only if its switch is found open, or its meter has settled.
+  claim result.most() >= @most() or news is :found_open | :settled(_)
+
+  // Silence never passes for an answer, either way.
+  claim if news is :no_answer {
+    result.stage is :silent | :unreachable and result.most() == @most() and result.least() == 0
+  }
+
+  claim if result.stage is :waiting | :given_up { news is :found_open }
+  claim if result.stage is :starting | :on | :unmetered {
+    @stage is :starting or news is :found_closed
+  }
+
+  claim result.stage is not :closing and result.phase == @phase
+
+  match (@stage, news) {
+    (:closing | :silent, :found_closed) => Circuit { ..self, stage: :starting }
+    (:closing | :silent, :found_open) => Circuit {
+      ..self,
+      stage: if @attempts < max_attempts { :waiting } else { :given_up },
+    }
+    (:closing, :no_answer) => Circuit { ..self, stage: :silent }
+    (:silent, :no_answer) => Circuit { ..self, stage: :unreachable }
+    (:starting, :peaked(amps)) => Circuit { ..self, peak: max(@peak, amps) }
+    (:starting, :settled(amps)) => Circuit { ..self, stage: :on, steady: amps }
+    (:starting, :never_settled) => Circuit { ..self, stage: :unmetered }
+    else => panic("the news doesn't fit the circuit's stage")
+  }
+}
