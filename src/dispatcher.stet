@@ -1,0 +1,149 @@
+// Chooses the next group of buildings after each piece of news. It only proposes: the board
+// decides.
+import ./block { Amps, Building, Phase }
+import ./board { Board }
+import ./circuit { Circuit, News }
+import ./supply { Breach, Forecast, Limits, Loads }
+import ./surges { Surges }
+
+pub type Event =
+  | closing(group: List<Start>)
+  | changed(name: Text, circuit: Circuit)
+  | revised(kind: Text, percent: surges.Percent)
+
+pub data Start { name: Text, phase: Phase, surge: Amps }
+
+pub type Dispatcher {
+  pub readonly buildings: List<Building>,
+  pub readonly board: Board,
+  queue: List<Size>,  // Every building's id, in the order that they should start.
+  surges: Surges,
+}
+
+// Within a priority the largest surges go first, while there's still room for them.
+pub fn Dispatcher.new(buildings: [Building], limits: Limits) -> Dispatcher {
+  var queue = List.filled_by(buildings.size, id => Size(id))
+  queue.sort_by(id => (Int(buildings[id].priority), -buildings[id].surge))
+  Dispatcher { buildings, board: Board.new(buildings, limits), queue, surges: Surges.new() }
+}
+
+pub fn Dispatcher.begin(edit self) -> List<Event> { @close_next_group() }
+
+pub fn Dispatcher.hear(edit self, id: Size, news: News) -> List<Event> {
+  @board.hear(id, news)
+  changed = @board.circuits[id]
+  var events: List<Event> = [:changed(@buildings[id].name, changed)]
+  if news is :settled(_) | :never_settled { events += @learn_from(id) }
+  events + @close_next_group()
+}
+
+// Whatever fits is closed as soon as the board falls quiet, so a quiet board is a finished one.
+pub fn Dispatcher.is_finished(self) -> Bool { not @board.is_busy() }
+
+pub fn Dispatcher.estimate(self, id: Size) -> Int { @surges.estimate(@buildings[id]) }
+
+// Returns the limit that stops a waiting building from starting, if there is one.
+pub fn Dispatcher.obstacle(self, forecast: Forecast, id: Size) -> Breach? {
+  @board.limits.breach(forecast.with_start(@buildings[id].phase, @estimate(id)))
+}
+
+fn Dispatcher.learn_from(edit self, id: Size) -> List<Event> {
+  building = @buildings[id]
+  measured = @board.circuits[id]
+  if measured.peak == 0 { return [] }  // The meter showed nothing.
+
+  before = @surges.percent(building.kind)
+  steady = if measured.stage is :on { measured.steady } else { building.amps }
+  @surges.learn(building, measured.peak, steady)
+  after = @surges.percent(building.kind)
+  if after == before { [] } else { [:revised(building.kind, after)] }
+}
+
+fn Dispatcher.close_next_group(edit self) -> List<Event> {
+  // A surge above its prediction puts the estimates in doubt, until it settles and revises them.
+  if @board.circuits.any(each => each.stage is :starting and each.peak > each.predicted) {
+    return []
+  }
+
+  var group = @close_in_order()
+  if not @board.is_busy() { group = @close_out_of_order() }
+  if group.is_empty() { [] } else { [:closing(group)] }
+}
+
+// A building that has to wait holds up its phase, so that those behind it can't take its room.
+fn Dispatcher.close_in_order(edit self) -> List<Start> {
+  lasting = @lasting_loads()
+  var group = List<Start>(), held = List<Phase>()
+  for id in @waiting() {
+    phase = @buildings[id].phase
+    if held.has(phase) or not @could_fit_later(lasting, id) { continue }
+    if not @awaits_first_of_kind(id) and @try_close(id) is some(start) {
+      group.push(start)
+    } else {
+      held.push(phase)
+    }
+  }
+
+  group
+}
+
+// When no phase's next building fits and waiting can't help, later ones may go ahead. Load on the
+// other phases may yet make room for the first in the queue, so its own phase is the last resort.
+fn Dispatcher.close_out_of_order(edit self) -> List<Start> {
+  lasting = @lasting_loads()
+  first = @waiting().first_where(id => @could_fit_later(lasting, id)) else return []
+  own_phase = @buildings[first].phase
+  var group = List<Start>()
+  for phase in Phase.all {
+    if phase != own_phase and @close_any_on(phase) is some(start) { group.push(start) }
+  }
+
+  if group.is_empty() and @close_any_on(own_phase) is some(start) { group.push(start) }
+  group
+}
+
+fn Dispatcher.close_any_on(edit self, phase: Phase) -> Start? {
+  forecast = @board.forecast()
+  chosen = try @waiting().first_where(id => {
+    @buildings[id].phase == phase
+      and @obstacle(forecast, id) is none
+      and not @awaits_first_of_kind(id)
+  })
+
+  @try_close(chosen)
+}
+
+fn Dispatcher.try_close(edit self, id: Size) -> Start? {
+  surge = try Amps.of(@estimate(id))  // A larger one is above any phase's limit.
+  if not @board.try_close(id, surge) { return none }
+  Start { name: @buildings[id].name, phase: @buildings[id].phase, surge }
+}
+
+fn Dispatcher.waiting(self) -> List<Size> {
+  @queue.filter(id => @board.circuits[id].stage is :waiting)
+}
+
+// The loads that no news will take away.
+fn Dispatcher.lasting_loads(self) -> Loads {
+  var loads = Loads {}
+  for each in @board.circuits {
+    if not each.stage.is_busy { loads = loads.plus(each.phase, each.most()) }
+  }
+
+  loads
+}
+
+// At best, a phase starts from a whole imbalance behind the others and peaks a whole one ahead.
+fn Dispatcher.could_fit_later(self, lasting: Loads, id: Size) -> Bool {
+  surge = @estimate(id)
+  lasting.on(@buildings[id].phase) + surge <= @board.limits.per_phase
+    and surge <= 2 * @board.limits.imbalance
+}
+
+// The first building of a kind starts without the others, so that a wrong guess is made only once.
+fn Dispatcher.awaits_first_of_kind(self, id: Size) -> Bool {
+  kind = @buildings[id].kind
+  not @surges.has_measured(kind) and @queue.any(other => {
+    @board.circuits[other].stage is :closing | :starting and @buildings[other].kind == kind
+  })
+}
