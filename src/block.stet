@@ -33,6 +33,21 @@ pub data Building {
   priority: Priority = :normal,
 }
 
+pub type Fault =
+  | lost_order  // The first order never arrives.
+  | lost_reply  // The first order is obeyed, but its answer is lost.
+  | mute        // It obeys every order, and never answers.
+  | dead        // It neither obeys nor answers.
+  | jammed      // It answers, but doesn't close.
+  | no_meter    // The meter never answers.
+  | flicker     // The meter never holds still.
+
+// How a building really behaves. Only the simulation gets to see this.
+pub data Reality { phase: Phase, amps: Amps, surge: Amps, fault: Fault? = none }
+
+// Both lists are in the file's order.
+pub data Block { buildings: List<Building> = [], realities: List<Reality> = [] }
+
 pub data BadList { reason: Text }
 
 data Row {
@@ -42,15 +57,18 @@ data Row {
   surge: PositiveAmps,
   kind: Text?,
   priority: Priority?,
+  real_amps: Amps?,
+  real_surge: Amps?,
+  fault: Fault?,
 }
 
 Row is csv.Csv
 
 const required_columns: [Str] = ["name", "phase", "amps", "surge"]
-const optional_columns: [Str] = ["kind", "priority"]
+const optional_columns: [Str] = ["kind", "priority", "real_amps", "real_surge", "fault"]
 
 // Reads a CSV file that has a row for each building.
-pub fn parse(text: Str) -> List<Building> {
+pub fn parse(text: Str) -> Block {
   read_rows(text) catch e {
     match e {
       BadList(problem) => fail problem
@@ -60,13 +78,13 @@ pub fn parse(text: Str) -> List<Building> {
   }
 }
 
-fn read_rows(text: Str) -> List<Building> {
+fn read_rows(text: Str) -> Block {
   var reader = csv.named_reader(text, ',')
   reader.rename_columns(name => name.trim().lower_ascii())
   check_columns(reader.names)
 
   options = csv.RecordOptions { allow_missing: optional_columns, trim_cells: true }
-  var buildings = List<Building>(), names = Set<Text>()
+  var block = Block {}, names = Set<Text>()
   while reader.next() {
     row = reader.decode<Row>(options)
     if row.mistake() is some(mistake) { fail BadList { reason: "line {reader.line}: {mistake}" } }
@@ -74,10 +92,11 @@ fn read_rows(text: Str) -> List<Building> {
       fail BadList { reason: "line {reader.line}: {row.name} is listed twice" }
     }
 
-    buildings.push(row.building())
+    block.buildings.push(row.building())
+    block.realities.push(row.reality())
   }
 
-  buildings
+  block
 }
 
 // An unknown column is refused, since a misspelled "priority" would send a clinic to the back.
@@ -99,6 +118,7 @@ fn Row.mistake(self) -> Text? {
   if unicode.trim(@name).is_empty() { return "the name is blank" }
   if @name.chars.any(c => c < ' ') { return "the name has a control character" }
   if @surge < @amps { return "surge is less than amps" }
+  if @reality().surge < @reality().amps { return "real_surge is less than the running load" }
   none
 }
 
@@ -111,4 +131,9 @@ fn Row.building(self) -> Building {
     kind: unicode.name_key(@kind else ""),
     priority: @priority else :normal,
   }
+}
+
+fn Row.reality(self) -> Reality {
+  amps = @real_amps else @amps
+  Reality { phase: @phase, amps, surge: @real_surge else max(@surge, amps), fault: @fault }
 }

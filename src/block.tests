@@ -6,13 +6,27 @@ fn refusal(text: Str) -> Text {
 fn row_refusal(rows: Str) -> Text { refusal("name,phase,amps,surge\n{rows}") }
 
 test "reads columns in any order, with spaces and capitals" {
-  expect parse("Phase, name, surge, amps, kind, priority\nb, عيادة, 30, 12, Clinic, high\n")
+  expect parse(
+    "Phase, name, surge, amps, kind, priority\nb, عيادة, 30, 12, Clinic, high\n"
+  ).buildings
     == [Building { name: "عيادة", phase: :b, amps: 12, surge: 30, kind: "clinic", priority: :high }]
 }
 
 test "kind and priority may be blank or left out" {
   text = each("name,phase,amps,surge\nX,A,5,5", "name,phase,amps,surge,kind,priority\nX,A,5,5,,")
-  expect parse(text) == [Building { name: "X", phase: :a, amps: 5, surge: 5 }]
+  expect parse(text).buildings == [Building { name: "X", phase: :a, amps: 5, surge: 5 }]
+}
+
+test "a building behaves as listed, unless its row says otherwise" {
+  header = "name,phase,amps,surge,real_amps,real_surge,fault\n"
+  expect parse(header + "X,A,5,9,,,\nY,B,5,9,0,12,lost_reply\nZ,C,5,9,20,,").realities == [
+    Reality { phase: :a, amps: 5, surge: 9 },
+    Reality { phase: :b, amps: 0, surge: 12, fault: :lost_reply },
+    Reality { phase: :c, amps: 20, surge: 20 },
+  ]
+
+  expect refusal(header + "X,A,5,9,,4,") == "line 2: real_surge is less than the running load"
+  expect refusal(header + "X,A,5,9,,,haunted").contains("line 2")
 }
 
 test "refuses a header that lacks a column or has a stray one" {

@@ -17,7 +17,7 @@ fn report(exit_code: u8, message: Str) -> u8 {
 fn main() -> u8 {
   options = cli.read<Options>("bring-back") catch e { return cli.report(e) }
   text = io.read_text(options.block.path()) catch e { return report(2, "{e}") }
-  buildings = block.parse(text) catch e { return report(2, e.reason) }
-  Console.print(buildings.size.with_noun("building", "buildings"))
+  listed = block.parse(text) catch e { return report(2, e.reason) }
+  Console.print(listed.buildings.size.with_noun("building", "buildings"))
   0
 }

@@ -25,6 +25,10 @@ pub fn Loads.plus(self, phase: Phase, amps: Int) -> Loads {
   }
 }
 
+pub fn Loads.highest(self) -> Int { max(@a, max(@b, @c)) }
+
+pub fn Loads.lowest(self) -> Int { min(@a, min(@b, @c)) }
+
 // Surges fade and switches go silent, so each phase's load is only known to lie in a range.
 pub data Forecast { least: Loads = Loads {}, most: Loads = Loads {} }
 
