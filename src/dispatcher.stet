@@ -2,7 +2,7 @@
 // decides.
 import ./block { Amps, Building, Phase }
 import ./board { Board }
-import ./circuit { Circuit, News }
+import ./circuit { Circuit, News, Stage }
 import ./supply { Breach, Forecast, Limits, Loads }
 import ./surges { Surges }
 
@@ -39,6 +39,10 @@ pub fn Dispatcher.hear(edit self, id: Size, news: News) -> List<Event> {
 
 // Whatever fits is closed as soon as the board falls quiet, so a quiet board is a finished one.
 pub fn Dispatcher.is_finished(self) -> Bool { not @board.is_busy() }
+
+pub fn Dispatcher.stage_of(self, id: Size) -> Stage { @board.circuits[id].stage }
+
+pub fn Dispatcher.snapshot(self) -> Dispatcher { self }
 
 pub fn Dispatcher.estimate(self, id: Size) -> Int { @surges.estimate(@buildings[id]) }
 

@@ -1,13 +1,11 @@
 // The simulated switches, meters and loads. Times are counted from the start of the run.
 import ./block { Amps, Phase, Reality }
 import ./supply { Limits, Loads }
-import ./switches { Position, Reading }
+import ./switches { Order, Position, Reading }
 
 // A surge fades in equal steps, as one motor after another gets up to speed.
 const fade_steps = 8
 const step_time = 500ms
-
-pub type Order = close | check
 
 type Site {
   reality: Reality,

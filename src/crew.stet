@@ -1,0 +1,104 @@
+// Carries out the dispatcher's decisions. Each building has a task of its own, so that starts
+// overlap and a silent switch keeps only its own task waiting.
+import io
+import tasks
+import ./block { Amps, Building }
+import ./circuit { News, Stage }
+import ./dispatcher { Dispatcher, Event }
+import ./pace { Pace }
+import ./progress
+import ./supply { Limits }
+import ./switches { Order, Switches }
+
+const max_checks = 4
+const check_interval = 1s
+const max_readings = 20
+const reading_interval = 500ms
+const steady_readings = 3  // This many equal readings in a row mean that a meter has settled.
+
+// Woken when a group is chosen, or the run is finished.
+const decided = tasks.Notify.new()
+
+// Each of these operations runs to its end alone, so no two buildings can be given the same room.
+shared port Desk = Dispatcher { begin, hear, stage_of, is_finished, snapshot }
+
+// Reconnects all the buildings that it can, and returns how things stand at the end.
+pub fn restore(buildings: [Building], limits: Limits, pace: Pace) -> Dispatcher {
+  with Desk = Dispatcher.new(buildings, limits) {
+    announce(Desk.begin(), pace)
+    tasks.each_index(buildings.size, id => attend(Size(id), pace))
+    Desk.snapshot()
+  }
+}
+
+fn attend(id: Size, pace: Pace) {
+  // A switch is told to close only while the board has room set aside for it.
+  claim before Switches.send(target, order, _) {
+    target == id and (order is not :close or last Desk.stage_of(id) returned :closing)
+  }
+
+  var link = Link { id, pace }
+  while decided.wait_until(forever, () => Desk.stage_of(id) != :waiting or Desk.is_finished()) {
+    news = match Desk.stage_of(id) {
+      :closing => link.send(:close)
+      :silent => link.check()
+      :starting => link.watch_meter()
+      :waiting | :on | :unmetered | :unreachable | :given_up => return
+    }
+
+    link.report(news)
+  }
+}
+
+fn announce(events: [Event], pace: Pace) {
+  for event in events {
+    if progress.is_notable(event) { io.print_error(progress.line(pace.elapsed(), event)) }
+  }
+
+  if events.any(event => event is :closing(_)) or Desk.is_finished() { decided.wake_all() }
+}
+
+// One task's connection to its building.
+type Link { id: Size, pace: Pace, serial: Int = 0 }
+
+fn Link.report(self, news: News) { announce(Desk.hear(@id, news), @pace) }
+
+fn Link.send(edit self, order: Order) -> News {
+  @serial += 1
+  match Switches.send(@id, order, @serial) {
+    :ok(:open) => :found_open
+    :ok(:closed) => :found_closed
+    :timed_out | :canceled | :malformed | :cut_short(_) => :no_answer
+  }
+}
+
+fn Link.check(edit self) -> News {
+  for _ in 0..max_checks {
+    if not @pace.wait(check_interval) { break }
+    news = @send(:check)
+    if news is not :no_answer { return news }
+  }
+
+  :no_answer
+}
+
+// Each new peak is reported at once, since it may be more than the board has allowed for.
+fn Link.watch_meter(self) -> News {
+  var peak: Amps = 0, recent = List<Amps>()
+  for _ in 0..max_readings {
+    if Switches.read_meter(@id) is :ok(reading) {
+      if reading.peak > peak {
+        peak = reading.peak
+        @report(:peaked(peak))
+      }
+
+      if recent.last() != reading.amps { recent.clear() }
+      recent.push(reading.amps)
+      if recent.size == steady_readings { return :settled(reading.amps) }
+    }
+
+    if not @pace.wait(reading_interval) { break }
+  }
+
+  :never_settled
+}
