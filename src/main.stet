@@ -1,14 +1,46 @@
+// bring-back BLOCK --limit AMPS --imbalance AMPS
+//
+// Prints its progress on standard error, and the final account on standard output.
 import cli
 import io
 import system
-import ./block
+import ./account
+import ./block { Amps, Block, PositiveAmps }
+import ./crew
+import ./pace { Pace, Speed }
+import ./radio { Radio, Simulation }
+import ./street { Street }
+import ./supply { Limits }
+import ./switches { Switches }
 
-// Reconnects a neighborhood's buildings to a generator.
+// Reconnects a neighborhood's buildings to a generator, through simulated remote switches.
 data Options {
-  block: cli.File,  // a CSV file that lists the buildings
+  block: cli.File,      // a CSV file with the columns name, phase, amps and surge
+  limit: PositiveAmps,  // the most that one phase may carry
+  imbalance: Amps,      // the most that one phase may be ahead of another
+  speed: Speed = 1,     // run N times faster than real time
 }
 
-Options is cli.Cli { block as "BLOCK" }
+Options is cli.Cli {
+  block as "BLOCK", limit as "--limit AMPS", imbalance as "--imbalance AMPS"
+}
+
+// Returns the exit code, which is 0 only if everyone has power and the generator kept its limits.
+fn run(listed: Block, limits: Limits, speed: Speed) -> u8 {
+  pace = Pace.new(speed)
+  (outcome, strain) = with Simulation = Street.new(listed.realities) {
+    restored = with Switches = (Radio { pace }) { crew.restore(listed.buildings, limits, pace) }
+    (restored, Simulation.strain())
+  }
+
+  text = account.text(outcome)
+    + account.load_line(outcome.board.forecast())
+    + account.strain_lines(strain, limits)
+  io.write_stdout(text) catch e { return report(3, "the account was lost: {e}") }
+
+  powered = account.roll_of(outcome.board.circuits).powered
+  if powered.size == listed.buildings.size and strain.is_within(limits) { 0 } else { 1 }
+}
 
 fn report(exit_code: u8, message: Str) -> u8 {
   io.report(exit_code, "bring-back: {system.unquoted_line(message)}")
@@ -18,6 +50,5 @@ fn main() -> u8 {
   options = cli.read<Options>("bring-back") catch e { return cli.report(e) }
   text = io.read_text(options.block.path()) catch e { return report(2, "{e}") }
   listed = block.parse(text) catch e { return report(2, e.reason) }
-  Console.print(listed.buildings.size.with_noun("building", "buildings"))
-  0
+  run(listed, Limits { per_phase: options.limit, imbalance: options.imbalance }, options.speed)
 }

@@ -1,21 +1,113 @@
 // These tests run the real main on a simulated machine.
-import server/scenarios { CommandResult, run_command }
+import server/scenarios { CommandResult, run_command, start_command }
 
-fn with_block(list: Str, scene: fn()) {
-  scenarios.run(main, autostart: false, files: [("block.csv", list)], scene)
+const header = "name,phase,amps,surge,real_amps,real_surge,fault\n"
+const usual = "block.csv --limit 100 --imbalance 60"
+
+fn with_block(rows: Str, scene: fn()) {
+  list = header + rows
+  scenarios.run(main, autostart: false, files: [("block.csv", list[..])], scene)
 }
 
-test "counts the buildings" with scenarios {
-  with_block("name,phase,amps,surge\nSaab,A,10,25\n", () => {
-    expect run_command("block.csv") == CommandResult { stdout: "1 building\n" }
+test "a block that fits is all reconnected" with scenarios {
+  with_block("Saab,A,10,25,,,\nKhoury,B,12,20,11,20,\n", () => {
+    result = run_command(usual)
+    expect result.exit_code == 0
+    expect result.stdout == """
+      Has power (2)
+        Saab    A  draws 10 A
+        Khoury  B  draws 11 A
+
+      Load now: 10 A on A, 11 A on B, 0 A on C
+      Simulated peaks: 25 A on A, 20 A on B, 0 A on C; widest gap 25 A
+
+      """
+    expect result.stderr.lines().map(line => line[9..]) == [
+      "Closing Saab (25 A on A)",
+      "  Saab settled at 10 A, after a peak of 25 A",
+      "Closing Khoury (20 A on B)",
+      "  Khoury settled at 11 A, after a peak of 20 A",
+    ]
   })
 }
 
-test "a missing or mistaken list exits with 2" with scenarios {
-  with_block("name,phase,amps,surge\nSaab,A,10,5\n", () => {
-    expect run_command("x")
+test "the account says why each building was left off" with scenarios {
+  rows = """
+    Tower,A,60,101,,,
+    Lift,B,20,70,,,
+    Stuck,C,5,5,,,jammed
+    Mute,C,10,30,,,mute
+    Blind,B,5,9,,,no_meter
+    Saab,A,10,25,,,lost_order
+    """
+  with_block(rows, () => {
+    result = run_command(usual)
+    expect result.exit_code == 1
+    expect result.stdout == """
+      Has power (2)
+        Blind  B  no steady reading; counted as 9 A
+        Saab   A  draws 10 A
+
+      Left off (3)
+        Tower  A  with its 101 A surge, phase A could reach 111 A (limit 100)
+        Lift   B  with its 70 A surge, phase B could lead A by 69 A (limit 60)
+        Stuck  C  its switch was still open after 3 attempts
+
+      Unknown, so treat as live and check by hand (1)
+        Mute  C  its switch didn't answer; counted as 30 A
+
+      Load now: 10 A on A, 0 to 9 A on B, 0 to 30 A on C
+      Simulated peaks: 25 A on A, 9 A on B, 30 A on C; widest gap 30 A
+
+      """
+  })
+}
+
+test "a surge that nobody could have predicted is owned up to" with scenarios {
+  with_block("Saab,A,10,25,10,150,\n", () => {
+    result = run_command(usual)
+    expect result.exit_code == 1
+    expect result.stderr.contains("Saab surged to 150 A, above the predicted 25 A")
+    expect result.stdout.contains("WARNING")
+  })
+}
+
+type Draw = Int where 1 <= it <= 70
+
+data Sample { phase: block.Phase, listed: (Draw, Draw), real: (Draw, Draw), fault: block.Fault? }
+
+test "every building is printed exactly once, however wrong the list is" (samples: List<Sample>)
+    with scenarios {
+  var rows = ""
+  for id, sample in samples {
+    Sample { phase, listed, real, .. } = sample
+    fault = if sample.fault is some(named) { named.name } else { "" }
+    rows += "<{id}>,{phase.letter},{listed.0},{listed.0 + listed.1 - 1},"
+    rows += "{real.0},{real.0 + real.1 - 1},{fault}\n"
+  }
+
+  with_block(rows, () => {
+    result = run_command(usual)
+    expect result.exit_code <= 1
+    for id in 0..samples.size { expect result.stdout.count("<{id}>") == 1 }
+  })
+}
+
+test "a mistake in the list or the options exits with 2, before any switch moves" with scenarios {
+  with_block("Saab,A,10,25,,,\nKhoury,A,10,5,,,\n", () => {
+    expect run_command("x --limit 1 --imbalance 1")
       == CommandResult { exit_code: 2, stderr: "bring-back: \"x\": no such file or folder\n" }
-    expect run_command("block.csv")
-      == CommandResult { exit_code: 2, stderr: "bring-back: line 2: surge is less than amps\n" }
+    expect run_command(usual)
+      == CommandResult { exit_code: 2, stderr: "bring-back: line 3: surge is less than amps\n" }
+    expect run_command("block.csv --limit 100").stderr.contains("--imbalance")
+    expect run_command("{usual} --speed 0").stderr.contains("--speed")
+  })
+}
+
+test "an account that can't be written exits with 3" with scenarios {
+  with_block("Saab,A,10,25,,,\n", () => {
+    process = start_command(usual)
+    process.close_output()
+    expect process.wait_for_exit(1m) == 3
   })
 }
