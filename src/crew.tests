@@ -165,3 +165,27 @@ test "whatever the link loses or delays, the generator is safe and the stages ar
     }
   }
 }
+
+// `simulate` passes even if switches ignore the serials, so this holds orders up for longer.
+test "orders that arrive after the run can't close a switch that was found open"
+    with Switches = Wire {
+      street: Street.new(parse("x,A,10,30,x,,").realities),
+      pace: Pace.new(1),
+    } {
+  for _ in 0..circuit.max_attempts {
+    Switches.send.answer_next(:timed_out)
+    Switches.send.answer_next(:ok(:open))
+  }
+
+  outcome = restore(parse("x,A,10,30,x,,").buildings, roomy, Pace.new(1))
+  expect outcome.stage_of(0) == :given_up
+
+  sent = Switches.send.calls.map(call => (call.args.order, call.args.serial))
+  for (order, serial) in sent {
+    if order is :check { _ = Switches.send(0, order, serial) }
+  }
+
+  for (order, serial) in sent {
+    if order is :close { expect Switches.send(0, order, serial) == :ok(:open) }
+  }
+}
