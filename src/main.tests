@@ -50,7 +50,7 @@ test "the account says why each building was left off" with scenarios {
 
       Left off (3)
         Tower  A  with its 101 A surge, phase A could reach 111 A (limit 100)
-        Lift   B  with its 70 A surge, phase B could lead A by 69 A (limit 60)
+        Lift   B  with its 70 A surge, phase B could lead C by 79 A (limit 60)
         Stuck  C  its switch was still open after 3 attempts
 
       Unknown, so treat as live and check by hand (1)

@@ -58,14 +58,17 @@ pub fn Limits.breach(self, forecast: Forecast) -> Breach? {
     if load > @per_phase { return :overload(phase, load) }
   }
 
+  var widest: Breach? = none, widest_gap = Int(@imbalance)
   for ahead in Phase.all {
     for behind in Phase.all {
       gap = forecast.most.on(ahead) - forecast.least.on(behind)
-      if ahead != behind and gap > @imbalance { return :imbalance(ahead, behind, gap) }
+      if ahead != behind and gap > widest_gap {
+        (widest, widest_gap) = (:imbalance(ahead, behind, gap), gap)
+      }
     }
   }
 
-  none
+  widest
 }
 
 // Wherever the real loads fall in a forecast that passed, they can't hurt the generator.

@@ -22,3 +22,7 @@ test "surges on other phases are no counterweight, since they may fade first" {
 test "a large surge fits on a phase that's well behind" {
   expect limits.breach(settled(0, 30, 30).with_start(:a, 60)) is none
 }
+
+test "of several gaps that are too wide, the widest is named" {
+  expect limits.breach(settled(20, 10, 5).with_start(:a, 30)) == :imbalance(:a, :c, 45)
+}
