@@ -33,7 +33,7 @@ pub fn roll_of(circuits: [Circuit]) -> Roll {
     match each.stage {
       :starting | :on | :unmetered => roll.powered.push(id)
       :waiting | :given_up => roll.left_off.push(id)
-      :closing | :silent | :unreachable => roll.unknown.push(id)
+      :closing | :silent | :opening | :unreachable => roll.unknown.push(id)
     }
   }
 
@@ -64,7 +64,10 @@ fn detail(outcome: Dispatcher, forecast: Forecast, id: Size) -> Text {
   match circuit.stage {
     :on => "draws {circuit.steady} A"
     :starting | :unmetered => "no steady reading; counted as {circuit.most()} A"
-    :closing | :silent | :unreachable => "its switch didn't answer; counted as {circuit.most()} A"
+    :closing | :silent | :opening | :unreachable =>
+      "its switch didn't answer; counted as {circuit.most()} A"
+    :given_up if circuit.peak > 0 =>
+      "drew {circuit.peak} A on its last attempt, with {circuit.predicted} A set aside"
     :given_up => "its switch was still open after {circuit.attempts} attempts"
     :waiting => {
       breach = outcome.obstacle(forecast, id) else panic("a building that fits was left off")

@@ -91,4 +91,22 @@ pub fn Board.hear(edit self, id: Size, news: News) {
   @circuits[id] = @circuits[id].after(news)
 }
 
+// Has a building opened again if it turned out to draw more than predicted, and that doesn't fit.
+pub fn Board.shed_if_overdrawn(edit self, id: Size) {
+  require id < @circuits.size and @circuits[id].stage is :on | :unmetered
+
+  // A building that keeps to its prediction never loses its power, and nor does anyone else.
+  claim if (old @circuits[id]).most() <= old @circuits[id].predicted { @circuits == old @circuits }
+  claim @circuits.size == old @circuits.size and @limits == old @limits
+  claim every other in 0..@circuits.size {
+    other == id or @circuits[other] == (old @circuits)[other]
+  }
+
+  claim @circuits[id].stage is not :closing
+
+  if @circuits[id].most() > @circuits[id].predicted and @limits.breach(@forecast()) is not none {
+    @circuits[id].stage = :opening
+  }
+}
+
 pub fn Board.is_busy(self) -> Bool { @circuits.any(each => each.stage.is_busy) }

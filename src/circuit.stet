@@ -11,6 +11,7 @@ pub table Stage | is_busy: Bool {
   starting      | true   // It's closed, and the meter hasn't settled yet.
   on            | false  // The meter has settled.
   unmetered     | false  // It's closed, but the meter never settled.
+  opening       | true   // It drew more than there's room for, and is being told to open.
   unreachable   | false  // It never answered, so it may be open or closed.
   given_up      | false  // It's still open after the last attempt.
 }
@@ -29,12 +30,12 @@ pub data Circuit {
 
 // The most that the building may be drawing.
 pub fn Circuit.most(self) -> Amps {
-  claim if @stage is :closing | :silent | :unreachable { result >= @predicted }
+  claim if @stage is :closing | :silent | :opening | :unreachable { result >= @predicted }
 
   match @stage {
     :waiting | :given_up => 0
     :on => @steady
-    :closing | :silent | :starting | :unmetered | :unreachable => max(@predicted, @peak)
+    :closing | :silent | :starting | :unmetered | :opening | :unreachable => max(@predicted, @peak)
   }
 }
 
@@ -68,15 +69,20 @@ pub fn Circuit.after(self, news: News) -> Circuit {
 
   match (@stage, news) {
     (:closing | :silent, :found_closed) => Circuit { ..self, stage: :starting }
-    (:closing | :silent, :found_open) => Circuit {
+    (:closing | :silent | :opening, :found_open) => Circuit {
       ..self,
       stage: if @attempts < max_attempts { :waiting } else { :given_up },
     }
     (:closing, :no_answer) => Circuit { ..self, stage: :silent }
-    (:silent, :no_answer) => Circuit { ..self, stage: :unreachable }
+    (:silent | :opening, :no_answer) => Circuit { ..self, stage: :unreachable }
     (:starting, :peaked(amps)) => Circuit { ..self, peak: max(@peak, amps) }
-    (:starting, :settled(amps)) => Circuit { ..self, stage: :on, steady: amps }
-    (:starting, :never_settled) => Circuit { ..self, stage: :unmetered }
+    (:starting, :settled(amps)) => Circuit {
+      ..self,
+      stage: :on,
+      steady: amps,
+      peak: max(@peak, amps),
+    }
+    (:starting, :never_settled) | (:opening, :found_closed) => Circuit { ..self, stage: :unmetered }
     else => panic("the news doesn't fit the circuit's stage")
   }
 }

@@ -10,8 +10,8 @@ import ./progress
 import ./supply { Limits }
 import ./switches { Order, Switches }
 
-const max_checks = 4
-const check_interval = 1s
+const max_follow_ups = 4
+const follow_up_interval = 1s
 const max_readings = 20
 const reading_interval = 500ms
 const steady_readings = 3  // This many equal readings in a row mean that a meter has settled.
@@ -41,7 +41,8 @@ fn attend(id: Size, pace: Pace) {
   while decided.wait_until(forever, () => Desk.stage_of(id) != :waiting or Desk.is_finished()) {
     news = match Desk.stage_of(id) {
       :closing => link.send(:close)
-      :silent => link.check()
+      :silent => link.insist(:check)
+      :opening => link.open()
       :starting => link.watch_meter()
       :waiting | :on | :unmetered | :unreachable | :given_up => return
     }
@@ -72,10 +73,16 @@ fn Link.send(edit self, order: Order) -> News {
   }
 }
 
-fn Link.check(edit self) -> News {
-  for _ in 0..max_checks {
-    if not @pace.wait(check_interval) { break }
-    news = @send(:check)
+fn Link.open(edit self) -> News {
+  news = @send(:open)
+  if news is :no_answer { @insist(:open) } else { news }
+}
+
+// Follows up an order that got no answer, until the switch gives one.
+fn Link.insist(edit self, order: Order) -> News {
+  for _ in 0..max_follow_ups {
+    if not @pace.wait(follow_up_interval) { break }
+    news = @send(order)
     if news is not :no_answer { return news }
   }
 

@@ -161,7 +161,7 @@ test "whatever the link loses or delays, the generator is safe and the stages ar
       :on | :unmetered => expect position == :ok(:closed)
       :waiting | :given_up => expect position == :ok(:open)
       :unreachable => expect each.most() == outcome.buildings[id].surge
-      :closing | :silent | :starting => panic("the run ended with work in progress")
+      :closing | :silent | :starting | :opening => panic("the run ended with work in progress")
     }
   }
 }

@@ -31,9 +31,13 @@ pub fn Dispatcher.begin(edit self) -> List<Event> { @close_next_group() }
 
 pub fn Dispatcher.hear(edit self, id: Size, news: News) -> List<Event> {
   @board.hear(id, news)
-  changed = @board.circuits[id]
-  var events: List<Event> = [:changed(@buildings[id].name, changed)]
-  if news is :settled(_) | :never_settled { events += @learn_from(id) }
+  var events: List<Event> = [@change_of(id)]
+  if news is :settled(_) | :never_settled {
+    events += @learn_from(id)
+    @board.shed_if_overdrawn(id)
+    if @board.circuits[id].stage is :opening { events.push(@change_of(id)) }
+  }
+
   events + @close_next_group()
 }
 
@@ -49,6 +53,10 @@ pub fn Dispatcher.estimate(self, id: Size) -> Int { @surges.estimate(@buildings[
 // Returns the limit that stops a waiting building from starting, if there is one.
 pub fn Dispatcher.obstacle(self, forecast: Forecast, id: Size) -> Breach? {
   @board.limits.breach(forecast.with_start(@buildings[id].phase, @estimate(id)))
+}
+
+fn Dispatcher.change_of(self, id: Size) -> Event {
+  :changed(@buildings[id].name, @board.circuits[id])
 }
 
 fn Dispatcher.learn_from(edit self, id: Size) -> List<Event> {

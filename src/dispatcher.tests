@@ -107,3 +107,30 @@ test "a meter that showed nothing teaches nothing" {
   _ = dispatcher.begin() + dispatcher.hear(0, :found_closed)
   expect closed(dispatcher.hear(0, :never_settled)) == "y 20"
 }
+
+test "a building that draws more than predicted stays on if it fits" {
+  var dispatcher = Dispatcher.new([listed("x", :a, 5, 10)], Limits { per_phase: 50, imbalance: 50 })
+  _ = dispatcher.begin()
+  _ = dispatcher.settle(0, 50, 50)
+  expect dispatcher.stage_of(0) == :on
+}
+
+test "an overdrawn building counts in full until its switch is found open" {
+  buildings = [listed("x", :a, 5, 40), listed("y", :a, 5, 20)]
+  var dispatcher = Dispatcher.new(buildings, Limits { per_phase: 50, imbalance: 50 })
+  expect closed(dispatcher.begin()) == "x 40"
+  expect dispatcher.settle(0, 70, 60) == ""
+  expect dispatcher.stage_of(0) == :opening
+
+  news = each(News.found_open, News.found_closed, News.no_answer)
+  expect closed(dispatcher.hear(0, news)) == if news is :found_open { "y 20" } else { "" }
+}
+
+test "a building that was opened again gets another turn, by what it really drew" {
+  buildings = [listed("x", :a, 5, 30), listed("y", :a, 5, 10)]
+  var dispatcher = Dispatcher.new(buildings, Limits { per_phase: 50, imbalance: 50 })
+  expect closed(dispatcher.begin()) == "x 30, y 10"
+  _ = dispatcher.settle(1, 45, 25)
+  expect closed(dispatcher.hear(1, :found_open)) == ""
+  expect dispatcher.settle(0, 30, 5) == "y 45"
+}

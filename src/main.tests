@@ -72,6 +72,22 @@ test "a surge that nobody could have predicted is owned up to" with scenarios {
   })
 }
 
+test "a building that's far bigger than listed is opened again, and the rest go on" with scenarios {
+  with_block("Garage,A,10,40,80,90,\nSaab,A,10,25,,,\n", () => {
+    result = run_command(usual)
+    expect result.stderr.contains("Garage draws more than there's room for, and is being opened")
+    expect result.stdout.starts_with("""
+      Has power (1)
+        Saab  A  draws 10 A
+
+      Left off (1)
+        Garage  A  with its 90 A surge, phase A could lead B by 100 A (limit 60)
+
+      Load now: 10 A on A, 0 A on B, 0 A on C
+      """)
+  })
+}
+
 type Draw = Int where 1 <= it <= 70
 
 data Sample { phase: block.Phase, listed: (Draw, Draw), real: (Draw, Draw), fault: block.Fault? }

@@ -30,8 +30,9 @@ fn state_of(circuit: Circuit) -> Text {
     :starting => "is closed"
     :on => "settled at {circuit.steady} A, after a peak of {circuit.peak} A"
     :unmetered => "has no steady reading, and stays counted as {circuit.most()} A"
+    :opening => "draws more than there's room for, and is being opened"
     :unreachable => "can't be reached, and stays counted as {circuit.most()} A"
-    :given_up => "is still open after {circuit.attempts} attempts"
+    :given_up => "is left open after {circuit.attempts} attempts"
   }
 }
 

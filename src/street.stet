@@ -10,6 +10,7 @@ const step_time = 500ms
 type Site {
   reality: Reality,
   closed_at: Duration? = none,
+  earlier_changes: List<Change> = [],  // From the times that it was closed before.
   latest_serial: Int = 0,
   orders_sent: Int = 0,
   readings_taken: Int = 0,
@@ -31,11 +32,22 @@ pub fn Street.deliver(edit self, id: Size, order: Order, serial: Int, now: Durat
 
   if serial > site.latest_serial {
     site.latest_serial = serial
-    if order is :close and site.closed_at is none and fault != :jammed { site.closed_at = now }
+    match order {
+      :close => if site.closed_at is none and fault != :jammed { site.closed_at = now }
+      :open => site.open(now)
+      :check => {}
+    }
   }
 
   if fault == :mute or (fault == :lost_reply and is_first) { return none }
   if site.closed_at is none { :open } else { :closed }
+}
+
+fn Site.open(edit self, now: Duration) {
+  so_far = @changes().filter(change => change.at <= now)
+  cut = Change { at: now, phase: @reality.phase, amps: -so_far.sum(change => change.amps) }
+  @earlier_changes = so_far + [cut]
+  @closed_at = none
 }
 
 pub fn Street.read_meter(edit self, id: Size, now: Duration) -> Reading? {
@@ -81,8 +93,8 @@ pub fn Street.strain(self) -> Strain {
 }
 
 fn Site.changes(self) -> List<Change> {
-  closed_at = @closed_at else return []
-  var changes = List<Change>(), drawn = 0
+  closed_at = @closed_at else return @earlier_changes
+  var changes = copy @earlier_changes, drawn = 0
   for step in 0..=fade_steps {
     amps = draw(@reality, step)
     changes.push(Change {

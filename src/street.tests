@@ -43,3 +43,14 @@ test "the strain counts surges that overlap" {
   expect not street.strain().is_within(Limits { per_phase: 79, imbalance: 50 })
   expect not street.strain().is_within(Limits { per_phase: 80, imbalance: 49 })
 }
+
+test "an opened switch draws nothing, and surges afresh when it's closed again" {
+  var street = one_building(none)
+  _ = street.deliver(0, :close, 1, 0s)
+  expect street.deliver(0, :open, 2, 1s) == :open
+  expect street.read_meter(0, 1s) == Reading { amps: 0, peak: 0 }
+
+  _ = street.deliver(0, :close, 3, 2s)
+  expect street.read_meter(0, 2s) == Reading { amps: 50, peak: 50 }
+  expect street.strain().peaks == Loads { a: 50 }
+}

@@ -9,7 +9,7 @@ pub type Percent = Int where 0 <= it <= 100_000_000
 
 type Lesson { worst_seen: Percent = 0, expected: Percent = 100 }
 
-pub type Surges { by_kind: Map<Text, Lesson> = Map() }
+pub type Surges { by_kind: Map<Text, Lesson> = Map(), peak_by_name: Map<Text, Amps> = Map() }
   claim every _, lesson in @by_kind { lesson.expected >= lesson.worst_seen }
 
 pub fn Surges.new() -> Surges { Surges {} }
@@ -20,16 +20,21 @@ pub fn Surges.percent(self, kind: Str) -> Percent { @lesson(kind).expected }
 
 fn Surges.lesson(self, kind: Str) -> Lesson { @by_kind.get(kind) else Lesson {} }
 
+fn Surges.own_peak(self, name: Str) -> Amps { @peak_by_name.get(name) else 0 }
+
 pub fn Surges.estimate(self, building: Building) -> Int {
-  claim result >= building.amps
+  claim result >= building.amps and result >= @own_peak(building.name)
 
   // It allows for the worst start that any building of this kind has had.
   claim result * 100 >= building.surge * @lesson(building.kind).worst_seen
 
-  max(building.amps, (building.surge * @percent(building.kind)).ceil_div(100))
+  by_kind = (building.surge * @percent(building.kind)).ceil_div(100)
+  max(by_kind, max(building.amps, @own_peak(building.name)))
 }
 
 pub fn Surges.learn(edit self, building: Building, peak: Amps, steady: Amps) {
+  claim @own_peak(building.name) >= peak
+  claim every name: Text { @own_peak(name) >= (old self).own_peak(name) }
   claim if steady <= building.amps {
     building.surge * @lesson(building.kind).worst_seen >= peak * 100
   }
@@ -38,6 +43,7 @@ pub fn Surges.learn(edit self, building: Building, peak: Amps, steady: Amps) {
     @lesson(kind).worst_seen >= (old self).lesson(kind).worst_seen
   }
 
+  @peak_by_name[building.name] = max(@own_peak(building.name), peak)
   before = @lesson(building.kind)
   worst_seen = max(before.worst_seen, percent_seen(building, peak, steady))
   @by_kind[building.kind] = Lesson {

@@ -24,9 +24,10 @@ test "an estimate never falls below the running load" {
   expect surges.estimate(large) == 20
 }
 
-test "a building that's bigger than listed doesn't raise its neighbors' estimates" {
+test "a building that's bigger than listed raises only its own estimate" {
   var surges = Surges.new()
   surges.learn(small, 100, 50)
+  expect surges.estimate(small) == 100
   expect surges.estimate(large) == 50
 }
 

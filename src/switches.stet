@@ -1,7 +1,7 @@
 // The link to each building's remote switch and meter. Any call may be lost, late or unanswered.
 import ./block { Amps }
 
-pub type Order = close | check
+pub type Order = close | open | check
 pub type Position = open | closed
 
 // `peak` is the most that was drawn since the switch closed, so polling can't miss a surge.
