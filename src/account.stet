@@ -69,6 +69,7 @@ fn detail(outcome: Dispatcher, forecast: Forecast, id: Size) -> Text {
     :given_up if circuit.peak > 0 =>
       "drew {circuit.peak} A on its last attempt, with {circuit.predicted} A set aside"
     :given_up => "its switch was still open after {circuit.attempts} attempts"
+    :waiting if outcome.was_stopped => "the run was stopped while it was waiting"
     :waiting => {
       breach = outcome.obstacle(forecast, id) else panic("a building that fits was left off")
       "with its {outcome.estimate(id)} A surge, {explain(breach, outcome.board.limits)}"

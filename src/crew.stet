@@ -20,15 +20,27 @@ const steady_readings = 3  // This many equal readings in a row mean that a mete
 const decided = tasks.Notify.new()
 
 // Each of these operations runs to its end alone, so no two buildings can be given the same room.
-shared port Desk = Dispatcher { begin, hear, stage_of, is_finished, snapshot }
+shared port Desk = Dispatcher { begin, hear, stop, stage_of, is_finished, snapshot }
 
-// Reconnects all the buildings that it can, and returns how things stand at the end.
+// Reconnects all the buildings that it can, and returns how things stand at the end. A cancel
+// doesn't interrupt the buildings' tasks, which would leave switches in unknown positions.
 pub fn restore(buildings: [Building], limits: Limits, pace: Pace) -> Dispatcher {
   with Desk = Dispatcher.new(buildings, limits) {
     announce(Desk.begin(), pace)
-    tasks.each_index(buildings.size, id => attend(Size(id), pace))
+    tasks.cancel_when(
+      () => tasks.uncanceled(forever, () => {
+        tasks.each_index(buildings.size, id => attend(Size(id), pace))
+      }),
+      () => stop_when_canceled(pace),
+    )
+
     Desk.snapshot()
   }
+}
+
+fn stop_when_canceled(pace: Pace) {
+  _ = tasks.sleep(forever)
+  announce(Desk.stop(), pace)
 }
 
 fn attend(id: Size, pace: Pace) {

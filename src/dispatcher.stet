@@ -10,6 +10,7 @@ pub type Event =
   | closing(group: List<Start>)
   | changed(name: Text, circuit: Circuit)
   | revised(kind: Text, percent: surges.Percent)
+  | stopping
 
 pub data Start { name: Text, phase: Phase, surge: Amps }
 
@@ -18,6 +19,7 @@ pub type Dispatcher {
   pub readonly board: Board,
   queue: List<Size>,  // Every building's id, in the order that they should start.
   surges: Surges,
+  pub readonly was_stopped: Bool = false,
 }
 
 // Within a priority the largest surges go first, while there's still room for them.
@@ -43,6 +45,13 @@ pub fn Dispatcher.hear(edit self, id: Size, news: News) -> List<Event> {
 
 // Whatever fits is closed as soon as the board falls quiet, so a quiet board is a finished one.
 pub fn Dispatcher.is_finished(self) -> Bool { not @board.is_busy() }
+
+// No more groups are chosen, but what's under way is seen through.
+pub fn Dispatcher.stop(edit self) -> List<Event> {
+  if @is_finished() { return [] }
+  @was_stopped = true
+  [:stopping]
+}
 
 pub fn Dispatcher.stage_of(self, id: Size) -> Stage { @board.circuits[id].stage }
 
@@ -72,6 +81,8 @@ fn Dispatcher.learn_from(edit self, id: Size) -> List<Event> {
 }
 
 fn Dispatcher.close_next_group(edit self) -> List<Event> {
+  if @was_stopped { return [] }
+
   // A surge above its prediction puts the estimates in doubt, until it settles and revises them.
   if @board.circuits.any(each => each.stage is :starting and each.peak > each.predicted) {
     return []

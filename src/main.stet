@@ -3,7 +3,9 @@
 // Prints its progress on standard error, and the final account on standard output.
 import cli
 import io
+import sockets
 import system
+import tasks
 import ./account
 import ./block { Amps, Block, PositiveAmps }
 import ./crew
@@ -12,6 +14,9 @@ import ./radio { Radio, Simulation }
 import ./street { Street }
 import ./supply { Limits }
 import ./switches { Switches }
+
+// After a signal, this is long enough to see out a switch and a meter that both keep silent.
+const grace = 2m
 
 // Reconnects a neighborhood's buildings to a generator, through simulated remote switches.
 data Options {
@@ -36,7 +41,9 @@ fn run(listed: Block, limits: Limits, speed: Speed) -> u8 {
   text = account.text(outcome)
     + account.load_line(outcome.board.forecast())
     + account.strain_lines(strain, limits)
-  io.write_stdout(text) catch e { return report(3, "the account was lost: {e}") }
+  tasks.uncanceled(forever, () => io.write_stdout(text)) catch e {
+    return report(3, "the account was lost: {e}")
+  }
 
   powered = account.roll_of(outcome.board.circuits).powered
   if powered.size == listed.buildings.size and strain.is_within(limits) { 0 } else { 1 }
@@ -50,5 +57,10 @@ fn main() -> u8 {
   options = cli.read<Options>("bring-back") catch e { return cli.report(e) }
   text = io.read_text(options.block.path()) catch e { return report(2, "{e}") }
   listed = block.parse(text) catch e { return report(2, e.reason) }
-  run(listed, Limits { per_phase: options.limit, imbalance: options.imbalance }, options.speed)
+  limits = Limits { per_phase: options.limit, imbalance: options.imbalance }
+  (exit_code, received) =
+    sockets.until_signal([:int, :term, :hup], grace, () => { run(listed, limits, options.speed) })
+
+  if received is some(signal) { Signals.exit_with_signal(signal) }
+  exit_code
 }

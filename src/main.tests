@@ -1,5 +1,5 @@
 // These tests run the real main on a simulated machine.
-import server/scenarios { CommandResult, run_command, start_command }
+import server/scenarios { CommandResult, run_command, start_command, wait }
 
 const header = "name,phase,amps,surge,real_amps,real_surge,fault\n"
 const usual = "block.csv --limit 100 --imbalance 60"
@@ -84,6 +84,22 @@ test "a building that's far bigger than listed is opened again, and the rest go 
         Garage  A  with its 90 A surge, phase A could lead B by 100 A (limit 60)
 
       Load now: 10 A on A, 0 A on B, 0 A on C
+      """)
+  })
+}
+
+test "Ctrl-C closes nothing more, sees out what's under way and prints the account" with scenarios {
+  with_block("Saab,A,10,50,,,lost_reply\nKhoury,A,10,40,,,\n", () => {
+    process = start_command(usual)
+    wait(each(100ms, 1s, 4s))
+    process.signal(:int)
+    expect process.wait_for_exit(1m) == 130
+    expect process.stdout().starts_with("""
+      Has power (1)
+        Saab  A  draws 10 A
+
+      Left off (1)
+        Khoury  A  the run was stopped while it was waiting
       """)
   })
 }

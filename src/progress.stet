@@ -12,6 +12,7 @@ fn describe(event: Event) -> Text {
       starts = group.map(start => "{start.name} ({start.surge} A on {start.phase.letter})")
       "Closing {starts.join(", ")}"
     }
+    :stopping => "Stopping, once the switches under way are accounted for"
     :changed(name, circuit) => "  {name} {state_of(circuit)}"
     :revised(kind, percent) => {
       subject = if kind.is_empty() { "Surges" } else { "Surges for \"{kind}\"" }
