@@ -4,7 +4,7 @@ import unicode
 
 // Far more than any generator gives. The bound keeps sums and products of currents in range.
 pub type Amps = Int where 0 <= it <= 1_000_000
-pub type PositiveAmps = Amps where it >= 1
+pub type PositiveAmps = Int where 1 <= it <= 1_000_000
 
 pub table Phase | letter: Str {
   a             | "A"

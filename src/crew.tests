@@ -133,6 +133,19 @@ test "any block that surges no more than listed is restored safely, as far as th
   }
 }
 
+test "however wrong the list is, the run ends with the known loads within the limits" (
+  samples: List<(Sample, Tens)>,
+) {
+  var listed = block_of(samples.map(((sample, _)) => sample))
+  for id, (_, size) in samples {
+    edit reality = listed.realities[id]
+    (reality.amps, reality.surge) = (reality.amps * size, reality.surge * size)
+  }
+
+  limits = Limits { per_phase: 120, imbalance: 60 }
+  expect limits.breach(run_block(listed, limits).outcome.board.forecast()) is none
+}
+
 // A sound street behind a link with no delays of its own, for `simulate` to disturb.
 shared type Wire { street: Street, pace: Pace }
 

@@ -15,6 +15,9 @@ import ./street { Street }
 import ./supply { Limits }
 import ./switches { Switches }
 
+// Nothing else can reach a switch, so `attend`'s claim covers every order.
+claim never uses Switches except [crew.attend]
+
 // After a signal, this is long enough to see out a switch and a meter that both keep silent.
 const grace = 2m
 
