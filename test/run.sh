@@ -1,5 +1,44 @@
 #!/bin/sh
-# Runs the built program, $PROGRAM, in an empty folder.
+# Runs the built program, $PROGRAM, on the example and on a very large block, in an empty folder.
 set -eu
+example="$(dirname "$0")/../examples/mar-mikhael.csv"
 
-"$PROGRAM" --help | grep -q usage
+fail() { echo "$1"; cat account; exit 1; }
+
+expect_line() { grep -qF -- "$1" account || fail "expected '$1' in the account"; }
+
+# The account's rows have to name exactly the buildings in the list.
+expect_each_once() {
+  tail -n +2 "$1" | cut -d, -f1 | sort > listed
+  awk -F '  +' '/^  / { print $2 }' account | sort > printed
+  diff listed printed || fail "the account doesn't match $1"
+}
+
+code=0
+"$PROGRAM" "$example" --limit 160 --imbalance 60 --speed 50 > account 2> progress || code=$?
+[ "$code" = 1 ] || fail "the example exited with $code"
+expect_each_once "$example"
+expect_line 'Has power (33)'
+expect_line 'Left off (2)'
+expect_line 'check by hand (1)'
+
+# A signal that comes after the first group has closed still leaves a whole account.
+: > progress
+"$PROGRAM" "$example" --limit 160 --imbalance 60 --speed 2 > account 2> progress &
+running=$!
+until grep -q Closing progress; do kill -0 "$running"; sleep 0.1; done
+kill -TERM "$running"
+code=0
+wait "$running" || code=$?
+[ "$code" = 143 ] || fail "the stopped run exited with $code"
+expect_each_once "$example"
+expect_line 'the run was stopped'
+
+awk 'BEGIN {
+  print "name,phase,amps,surge,kind"
+  for (i = 0; i < 3000; i++) print "b" i "," substr("ABC", i % 3 + 1, 1) "," 5 + i % 7 "," 20 + i % 13 ",k" i % 5
+}' > large.csv
+"$PROGRAM" large.csv --limit 10000 --imbalance 300 --speed 1000 > account 2> progress ||
+  fail "the large block exited with $?"
+expect_each_once large.csv
+expect_line 'Has power (3000)'
