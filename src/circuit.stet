@@ -30,7 +30,8 @@ pub data Circuit {
 
 // The most that the building may be drawing.
 pub fn Circuit.most(self) -> Amps {
-  claim if @stage is :closing | :silent | :opening | :unreachable { result >= @predicted }
+  claim if @stage is not :waiting | :given_up | :on { result >= @predicted and result >= @peak }
+  claim if @stage is :on { result == @steady }
 
   match @stage {
     :waiting | :given_up => 0
@@ -53,7 +54,9 @@ pub fn Circuit.told_to_close(self, surge: Amps) -> Circuit {
 
 pub fn Circuit.after(self, news: News) -> Circuit {
   // A load stops counting in full only if its switch is found open, or its meter has settled.
-  claim result.most() >= @most() or news is :found_open | :settled(_)
+  claim result.most() >= @most()
+    or news is :found_open
+    or (@stage is :starting and news is :settled(_))
 
   // Silence never passes for an answer, either way.
   claim if news is :no_answer {
