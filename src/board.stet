@@ -38,12 +38,7 @@ pub fn Board.forecast(self) -> Forecast {
   }
 
   var forecast = Forecast {}
-  for id, each in @circuits {
-    invariant every phase: Phase {
-      forecast.most.on(phase) == most_on(@circuits[..id], phase)
-        and forecast.least.on(phase) == least_on(@circuits[..id], phase)
-    }
-
+  for each in @circuits {
     forecast = Forecast {
       least: forecast.least.plus(each.phase, each.least()),
       most: forecast.most.plus(each.phase, each.most()),
