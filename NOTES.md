@@ -10,6 +10,8 @@
   to close, since that order may land at any moment.
 - **May a switch close while the supply is already outside its limits, if that might help?** Taken
   as no.
+- **Should there be a margin for surges above their estimates?** None is added, so the operator
+  should leave one in `--limit`.
 
 ## Rules that must always hold
 1. A switch closes only if the predicted load, surges included, fits its phase's limit.
@@ -19,4 +21,27 @@
 4. Every building appears exactly once in the final account.
 5. The account never says that a building has power, or is off, unless that's known.
 6. Nobody is left off for lack of room while there's room for them.
-7. A surge that has been seen is never forgotten: estimates don't fall below it.
+7. A surge that has been seen is never forgotten: that building's estimate doesn't fall below it.
+
+## Other rules
+- Each phase starts its buildings by priority, then largest listed surge, then the list's order.
+- A building that has to wait holds up those behind it on its phase, unless it can never fit. They
+  go ahead only when nothing is starting and no phase's next building fits.
+- The first building of a kind starts without the rest of its kind. Blank kinds are one kind.
+- A kind's estimates rise at once to its worst start, as a percentage of the listed surge. They fall
+  by at most 5 points for each start, and never below the worst one.
+- A building that settles above its listed `amps` has its peak scaled down to that size before it
+  revises its kind.
+- Nothing closes while a building that surged above its prediction has yet to settle.
+- A meter has settled when three readings in a row are equal. After 20 tries without that, the
+  building keeps its power, stays counted at its surge, and balances nothing.
+- A silent switch is checked up to four times. If it never answers, it's counted for the rest of the
+  run, and listed as unknown.
+- A switch ignores an order that's older than one it has seen, so a check can't be overtaken.
+- A building that ends up drawing more than was predicted, while the supply is outside its limits,
+  is opened again. It then waits for room for what it really drew.
+- A switch is told to close at most three times.
+- Currents are whole amps, up to 1,000,000. `--speed` goes up to 1,000.
+- A list with an unknown column, a repeated name (whatever its case) or a surge below its `amps` is
+  refused before any switch moves.
+- SIGTERM and SIGHUP act as Ctrl-C does, and the program then ends by that signal.
