@@ -52,7 +52,8 @@ Proved:
 - A switch that doesn't answer counts in full, and balances nothing. Its count only falls once it's
   found open, or is found closed and its meter settles.
 - A building that keeps to its prediction is never chosen to be opened again.
-- An estimate is never below the building's own recorded peak, or the worst recorded for its kind.
+- An estimate is never below the building's own recorded peak. Nor is it a smaller share of the
+  listed surge than the worst that's recorded for its kind.
 - The account's three lists hold every building exactly once, and a switch whose position isn't
   known is listed neither as having power nor as left off.
 
