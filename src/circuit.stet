@@ -32,6 +32,8 @@ pub data Circuit {
 pub fn Circuit.most(self) -> Amps {
   claim if @stage is not :waiting | :given_up | :on { result >= @predicted and result >= @peak }
   claim if @stage is :on { result == @steady }
+  claim if @stage is :waiting | :given_up { result == 0 }
+  claim result <= max(@steady, max(@predicted, @peak))
 
   match @stage {
     :waiting | :given_up => 0
@@ -44,6 +46,7 @@ pub fn Circuit.most(self) -> Amps {
 pub fn Circuit.least(self) -> Amps {
   claim result <= @most()
   claim result == 0 or @stage is :on
+  claim if @stage is :on { result == @steady }
 
   if @stage is :on { @steady } else { 0 }
 }
@@ -68,7 +71,19 @@ pub fn Circuit.after(self, news: News) -> Circuit {
     @stage is :starting or news is :found_closed
   }
 
-  claim result.stage is not :closing and result.phase == @phase
+  // An answer is believed, and a settled building counts for exactly the reading that settled it.
+  claim if news is :found_open { result.stage is :waiting | :given_up }
+  claim if news is :found_closed { result.stage is :starting | :unmetered }
+  claim (result.stage is :on) == (news is :settled(_))
+  claim if news is :settled(amps) { result.most() == amps and result.least() == amps }
+
+  // The peak is the highest reading so far.
+  claim result.peak == if news is :peaked(amps) | :settled(amps) { max(@peak, amps) } else { @peak }
+
+  claim if result.stage is :given_up { @attempts >= 3 }
+  claim if result.stage is :waiting { @attempts < 3 }
+  claim result.stage is not :closing | :opening and result.phase == @phase
+  claim result.predicted == @predicted and result.attempts == @attempts
 
   match (@stage, news) {
     (:closing | :silent, :found_closed) => Circuit { ..self, stage: :starting }
