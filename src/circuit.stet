@@ -18,6 +18,14 @@ pub table Stage | is_busy: Bool {
 
 pub type News = found_closed | found_open | no_answer | peaked(Amps) | settled(Amps) | never_settled
 
+// A switch's news only comes while it's being asked, and a meter's while it's being watched.
+pub fn News.can_come_at(self, stage: Stage) -> Bool {
+  match self {
+    :found_closed | :found_open | :no_answer => stage is :closing | :silent | :opening
+    :peaked(_) | :settled(_) | :never_settled => stage is :starting
+  }
+}
+
 // `predicted`, `peak` and `steady` are about the latest attempt to close the switch.
 pub data Circuit {
   phase: Phase,
@@ -56,6 +64,9 @@ pub fn Circuit.told_to_close(self, surge: Amps) -> Circuit {
 }
 
 pub fn Circuit.after(self, news: News) -> Circuit {
+  require news.can_come_at(@stage)
+  claim never panics
+
   // A load stops counting in full only if its switch is found open, or its meter has settled.
   claim result.most() >= @most()
     or news is :found_open

@@ -2,7 +2,7 @@
 // overlap and a silent switch keeps only its own task waiting.
 import io
 import tasks
-import ./block { Amps, Building }
+import ./block { Amps, Building, PositiveAmps }
 import ./circuit { News, Stage }
 import ./dispatcher { Dispatcher, Event }
 import ./pace { Pace }
@@ -25,6 +25,9 @@ shared port Desk = Dispatcher { begin, hear, stop, stage_of, is_finished, snapsh
 // Reconnects all the buildings that it can, and returns how things stand at the end. A cancel
 // doesn't interrupt the buildings' tasks, which would leave switches in unknown positions.
 pub fn restore(buildings: [Building], limits: Limits, pace: Pace) -> Dispatcher {
+  // Nothing else brings news, so `attend`'s claims cover all of it.
+  claim never uses Desk.hear except [attend]
+
   with Desk = Dispatcher.new(buildings, limits) {
     announce(Desk.begin(), pace)
     tasks.cancel_when(
@@ -43,10 +46,36 @@ fn stop_when_canceled(pace: Pace) {
   announce(Desk.stop(), pace)
 }
 
+// A call that timed out, or broke in any other way, is never taken for an answer.
+spec fn is_true(news: News) -> Bool {
+  match news {
+    :found_open => last Switches.send returned :ok(:open)
+    :found_closed => last Switches.send returned :ok(:closed)
+    :peaked(amps) => last Switches.read_meter returned :ok(reading) and reading.peak == amps
+    :settled(amps) => last Switches.read_meter returned :ok(reading) and reading.amps == amps
+    :no_answer | :never_settled => true  // These leave the building counted in full.
+  }
+}
+
 fn attend(id: Size, pace: Pace) {
   // A switch is told to close only while the board has room set aside for it.
   claim before Switches.send(target, order, _) {
     target == id and (order is not :close or last Desk.stage_of(id) returned :closing)
+  }
+
+  // It's only told to open a building that the board has shed.
+  claim before Switches.send(_, order, _) {
+    order is not :open or last Desk.stage_of(id) returned :opening
+  }
+
+  // Serials rise, so an order that was held up can't undo what a later one found.
+  claim before Switches.send(_, _, serial) { serial == Switches.send.calls.size + 1 }
+  claim before Switches.read_meter(target) { target == id }
+
+  // The dispatcher hears only what this building's switch and meter last said.
+  claim before Desk.hear(target, news) { target == id and is_true(news) }
+  claim before Desk.hear(_, news) {
+    last Desk.stage_of(id) returned stage and news.can_come_at(stage)
   }
 
   var link = Link { id, pace }
@@ -77,6 +106,8 @@ type Link { id: Size, pace: Pace, serial: Int = 0 }
 fn Link.report(self, news: News) { announce(Desk.hear(@id, news), @pace) }
 
 fn Link.send(edit self, order: Order) -> News {
+  claim (result is :no_answer) == not Switches.send returned :ok(_)
+
   @serial += 1
   match Switches.send(@id, order, @serial) {
     :ok(:open) => :found_open
@@ -86,12 +117,16 @@ fn Link.send(edit self, order: Order) -> News {
 }
 
 fn Link.open(edit self) -> News {
+  claim (result is :no_answer) == not Switches.send returned :ok(_)
+
   news = @send(:open)
   if news is :no_answer { @insist(:open) } else { news }
 }
 
 // Follows up an order that got no answer, until the switch gives one.
 fn Link.insist(edit self, order: Order) -> News {
+  claim (result is :no_answer) == not Switches.send returned :ok(_)
+
   for _ in 0..max_follow_ups {
     if not @pace.wait(follow_up_interval) { break }
     news = @send(order)
@@ -101,10 +136,34 @@ fn Link.insist(edit self, order: Order) -> News {
   :no_answer
 }
 
+// Every peak that the meter has shown is covered by one that the dispatcher has heard.
+spec fn are_peaks_reported() -> Bool {
+  every amps: PositiveAmps {
+    not (any Switches.read_meter(_) returned :ok(reading) { reading.peak >= amps })
+      or any Desk.hear(_, news) returned _ { news is :peaked(heard) and heard >= amps }
+  }
+}
+
+spec fn times_read(amps: Amps) -> Int {
+  Switches.read_meter.calls.count(call => call.result is some(:ok(shown)) and shown.amps == amps)
+}
+
 // Each new peak is reported at once, since it may be more than the board has allowed for.
 fn Link.watch_meter(self) -> News {
+  claim are_peaks_reported()
+  claim if result is :settled(amps) { times_read(amps) >= 3 }
+
   var peak: Amps = 0, recent = List<Amps>()
   for _ in 0..max_readings {
+    invariant every Switches.read_meter(_) returned answer {
+      if answer is :ok(reading) { reading.peak <= peak }
+    }
+
+    invariant every amps in recent { recent.last() == amps }
+    invariant if recent.last() is some(amps) { times_read(amps) >= recent.size }
+
+    invariant peak == 0 or any Desk.hear(_, news) returned _ { news == :peaked(peak) }
+
     if Switches.read_meter(@id) is :ok(reading) {
       if reading.peak > peak {
         peak = reading.peak

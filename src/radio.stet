@@ -12,6 +12,13 @@ pub data Radio { pace: Pace }
 
 pub Radio is Switches {
   fn send(self, id: Size, order: Order, serial: Int) -> Switches.send {
+    // The link changes no order, and makes up no answer.
+    claim before Simulation.deliver(to, sent, number, _) {
+      to == id and sent == order and number == serial
+    }
+
+    claim if result is :ok(position) { Simulation.deliver returned some(position) }
+
     if not @pace.wait(travel_time) { return :canceled }
     answer = Simulation.deliver(id, order, serial, @pace.elapsed())
     if answer is some(position) { return :ok(position) }
@@ -19,6 +26,8 @@ pub Radio is Switches {
   }
 
   fn read_meter(self, id: Size) -> Switches.read_meter {
+    claim if result is :ok(reading) { Simulation.read_meter(id) returned some(reading) }
+
     if not @pace.wait(travel_time) { return :canceled }
     if Simulation.read_meter(id, @pace.elapsed()) is some(reading) { return :ok(reading) }
     if @pace.wait(patience) { :timed_out } else { :canceled }
