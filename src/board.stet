@@ -23,7 +23,7 @@ spec fn least_on(circuits: [Circuit], phase: Phase) -> Int {
   circuits.sum(each => if each.phase == phase { each.least() } else { 0 })
 }
 
-spec fn are_within(circuits: [Circuit], limits: Limits) -> Bool {
+pub spec fn are_within(circuits: [Circuit], limits: Limits) -> Bool {
   every phase: Phase {
     most_on(circuits, phase) <= limits.per_phase and every other: Phase {
       other == phase or most_on(circuits, phase) - least_on(circuits, other) <= limits.imbalance
@@ -55,7 +55,9 @@ pub fn Board.try_close(edit self, id: Size, surge: Amps) -> Bool {
   // With this building's whole surge counted, the board is within its limits.
   claim if result { are_within(@circuits, @limits) }
   claim if result {
-    @circuits[id].stage is :closing and @circuits[id].most() == surge
+    @circuits[id].stage is :closing
+      and @circuits[id].most() == surge
+      and @circuits[id].predicted == surge
   }
 
   // It's refused only if it doesn't fit, and nothing else changes.
@@ -97,6 +99,8 @@ pub fn Board.shed_if_overdrawn(edit self, id: Size) {
     other == id or @circuits[other] == (old @circuits)[other]
   }
 
+  claim @circuits[id] == old @circuits[id]
+    or @circuits[id] == Circuit { ..old @circuits[id], stage: :opening }
   claim @circuits[id].stage is not :closing
 
   if @circuits[id].most() > @circuits[id].predicted and @limits.breach(@forecast()) is not none {

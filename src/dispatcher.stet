@@ -21,17 +21,64 @@ pub type Dispatcher {
   surges: Surges,
   pub readonly was_stopped: Bool = false,
 }
+  claim @board.circuits.size == @buildings.size
+  claim every id in 0..@buildings.size { @board.circuits[id].phase == @buildings[id].phase }
+  claim every id in @queue { id < @buildings.size }
+
+// The board has set aside this building's current estimate, and is within its limits.
+spec fn Dispatcher.is_cleared(self, id: Size) -> Bool {
+  circuit = @board.circuits[id]
+  not @was_stopped
+    and circuit.stage is :closing
+    and circuit.most() == @estimate(id)
+    and board.are_within(@board.circuits, @board.limits)
+}
+
+// A circuit is as it was `before`, unless it was waiting and has been cleared to close.
+spec fn Dispatcher.is_same_or_cleared(self, before: Dispatcher, id: Size) -> Bool {
+  @board.circuits[id] == before.board.circuits[id]
+    or (before.board.circuits[id].stage is :waiting and @is_cleared(id))
+}
+
+// Nothing has changed since `before`, except that some buildings have been cleared to close.
+spec fn Dispatcher.has_only_cleared(self, before: Dispatcher) -> Bool {
+  identical(self, Dispatcher { ..before, board: @board })
+    and @board.limits == before.board.limits
+    and every id in 0..@buildings.size { @is_same_or_cleared(before, id) }
+}
 
 // Within a priority the largest surges go first, while there's still room for them.
 pub fn Dispatcher.new(buildings: [Building], limits: Limits) -> Dispatcher {
+  claim result.buildings == buildings and result.board.limits == limits and not result.was_stopped
+  claim every circuit in result.board.circuits { circuit.stage is :waiting }
+
   var queue = List.filled_by(buildings.size, id => Size(id))
   queue.sort_by(id => (Int(buildings[id].priority), -buildings[id].surge))
   Dispatcher { buildings, board: Board.new(buildings, limits), queue, surges: Surges.new() }
 }
 
-pub fn Dispatcher.begin(edit self) -> List<Event> { @close_next_group() }
+pub fn Dispatcher.begin(edit self) -> List<Event> {
+  claim @has_only_cleared(old self)
+
+  @close_next_group()
+}
 
 pub fn Dispatcher.hear(edit self, id: Size, news: News) -> List<Event> {
+  require id < @buildings.size
+  claim @buildings == old @buildings and @board.limits == old @board.limits
+  claim @was_stopped == old @was_stopped
+
+  // Whichever switch comes to be closing has room for its latest estimate.
+  claim every other in 0..@buildings.size { other == id or @is_same_or_cleared(old self, other) }
+
+  // The board hears the news as it came. The building may then be tried again, or shed.
+  spec heard = (old @board.circuits[id]).after(news)
+  claim @board.circuits[id] == heard
+    or (heard.stage is :waiting and @is_cleared(id))
+    or (heard.most() > heard.predicted
+      and news is :settled(_) | :never_settled
+      and @board.circuits[id] == Circuit { ..heard, stage: :opening })
+
   @board.hear(id, news)
   var events: List<Event> = [@change_of(id)]
   if news is :settled(_) | :never_settled {
@@ -48,6 +95,9 @@ pub fn Dispatcher.is_finished(self) -> Bool { not @board.is_busy() }
 
 // No more groups are chosen, but what's under way is seen through.
 pub fn Dispatcher.stop(edit self) -> List<Event> {
+  claim identical(self, Dispatcher { ..old self, was_stopped: @was_stopped })
+  claim @was_stopped == (old @was_stopped or not @is_finished())
+
   if @is_finished() { return [] }
   @was_stopped = true
   [:stopping]
@@ -81,6 +131,8 @@ fn Dispatcher.learn_from(edit self, id: Size) -> List<Event> {
 }
 
 fn Dispatcher.close_next_group(edit self) -> List<Event> {
+  claim @has_only_cleared(old self)
+
   if @was_stopped { return [] }
 
   // A surge above its prediction puts the estimates in doubt, until it settles and revises them.
@@ -95,9 +147,14 @@ fn Dispatcher.close_next_group(edit self) -> List<Event> {
 
 // A building that has to wait holds up its phase, so that those behind it can't take its room.
 fn Dispatcher.close_in_order(edit self) -> List<Start> {
+  require not @was_stopped
+  claim @has_only_cleared(old self)
+
   lasting = @lasting_loads()
   var group = List<Start>(), held = List<Phase>()
   for id in @waiting() {
+    invariant @has_only_cleared(old self)
+
     phase = @buildings[id].phase
     if held.has(phase) or not @could_fit_later(lasting, id) { continue }
     if not @awaits_first_of_kind(id) and @try_close(id) is some(start) {
@@ -113,11 +170,16 @@ fn Dispatcher.close_in_order(edit self) -> List<Start> {
 // When no phase's next building fits and waiting can't help, later ones may go ahead. Load on the
 // other phases may yet make room for the first in the queue, so its own phase is the last resort.
 fn Dispatcher.close_out_of_order(edit self) -> List<Start> {
+  require not @was_stopped
+  claim @has_only_cleared(old self)
+
   lasting = @lasting_loads()
   first = @waiting().first_where(id => @could_fit_later(lasting, id)) else return []
   own_phase = @buildings[first].phase
   var group = List<Start>()
   for phase in Phase.all {
+    invariant @has_only_cleared(old self)
+
     if phase != own_phase and @close_any_on(phase) is some(start) { group.push(start) }
   }
 
@@ -126,6 +188,9 @@ fn Dispatcher.close_out_of_order(edit self) -> List<Start> {
 }
 
 fn Dispatcher.close_any_on(edit self, phase: Phase) -> Start? {
+  require not @was_stopped
+  claim @has_only_cleared(old self)
+
   forecast = @board.forecast()
   chosen = try @waiting().first_where(id => {
     @buildings[id].phase == phase
@@ -137,6 +202,9 @@ fn Dispatcher.close_any_on(edit self, phase: Phase) -> Start? {
 }
 
 fn Dispatcher.try_close(edit self, id: Size) -> Start? {
+  require not @was_stopped
+  claim @has_only_cleared(old self)
+
   surge = try Amps.of(@estimate(id))  // A larger one is above any phase's limit.
   if not @board.try_close(id, surge) { return none }
   Start { name: @buildings[id].name, phase: @buildings[id].phase, surge }
