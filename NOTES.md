@@ -30,6 +30,8 @@
 - The first building of a kind starts without the rest of its kind. Blank kinds are one kind.
 - A kind's estimates rise at once to its worst start, as a percentage of the listed surge. They fall
   by at most 5 points for each start, and never below the worst one.
+- A start whose peak is 0 A, or whose meter never answered, leaves its kind's estimates as they
+  were. If it was the first of its kind, the next one starts without the rest too.
 - A building that settles above its listed `amps` has its peak scaled down to that size before it
   revises its kind.
 - Nothing closes while a building that surged above its prediction has yet to settle.

@@ -32,6 +32,13 @@ spec fn Dispatcher.is_cleared(self, id: Size) -> Bool {
     and circuit.stage is :closing
     and circuit.most() == @estimate(id)
     and board.are_within(@board.circuits, @board.limits)
+    and not @has_unexpected_surge()
+}
+
+spec fn Dispatcher.has_unexpected_surge(self) -> Bool {
+  any circuit in @board.circuits {
+    circuit.stage is :starting and circuit.peak > circuit.predicted
+  }
 }
 
 // A circuit is as it was `before`, unless it was waiting and has been cleared to close.
@@ -79,7 +86,14 @@ pub fn Dispatcher.hear(edit self, id: Size, news: News) -> List<Event> {
       and news is :settled(_) | :never_settled
       and @board.circuits[id] == Circuit { ..heard, stage: :opening })
 
+  // Every reading reaches the building's own estimate at once, and its kind's when the start ends.
+  claim @surges.remembers(old @surges)
+  claim if news is :peaked(amps) | :settled(amps) { @surges.own_peak(@buildings[id].name) >= amps }
+  claim if news is :settled(amps) { @surges.allows_for(@buildings[id], heard.peak, amps) }
+  claim if news is :never_settled { @surges.allows_for(@buildings[id], heard.peak, 0) }
+
   @board.hear(id, news)
+  if news is :peaked(amps) { @surges.record_peak(@buildings[id].name, amps) }
   var events: List<Event> = [@change_of(id)]
   if news is :settled(_) | :never_settled {
     events += @learn_from(id)
@@ -107,7 +121,12 @@ pub fn Dispatcher.stage_of(self, id: Size) -> Stage { @board.circuits[id].stage 
 
 pub fn Dispatcher.snapshot(self) -> Dispatcher { self }
 
-pub fn Dispatcher.estimate(self, id: Size) -> Int { @surges.estimate(@buildings[id]) }
+pub fn Dispatcher.estimate(self, id: Size) -> Int {
+  claim result == @surges.estimate(@buildings[id])
+  claim result >= @surges.own_peak(@buildings[id].name)
+
+  @surges.estimate(@buildings[id])
+}
 
 // Returns the limit that stops a waiting building from starting, if there is one.
 pub fn Dispatcher.obstacle(self, forecast: Forecast, id: Size) -> Breach? {
@@ -147,7 +166,7 @@ fn Dispatcher.close_next_group(edit self) -> List<Event> {
 
 // A building that has to wait holds up its phase, so that those behind it can't take its room.
 fn Dispatcher.close_in_order(edit self) -> List<Start> {
-  require not @was_stopped
+  proved require not @was_stopped and not @has_unexpected_surge()
   claim @has_only_cleared(old self)
 
   lasting = @lasting_loads()
@@ -170,7 +189,7 @@ fn Dispatcher.close_in_order(edit self) -> List<Start> {
 // When no phase's next building fits and waiting can't help, later ones may go ahead. Load on the
 // other phases may yet make room for the first in the queue, so its own phase is the last resort.
 fn Dispatcher.close_out_of_order(edit self) -> List<Start> {
-  require not @was_stopped
+  proved require not @was_stopped and not @has_unexpected_surge()
   claim @has_only_cleared(old self)
 
   lasting = @lasting_loads()
@@ -188,7 +207,7 @@ fn Dispatcher.close_out_of_order(edit self) -> List<Start> {
 }
 
 fn Dispatcher.close_any_on(edit self, phase: Phase) -> Start? {
-  require not @was_stopped
+  proved require not @was_stopped and not @has_unexpected_surge()
   claim @has_only_cleared(old self)
 
   forecast = @board.forecast()
@@ -202,7 +221,7 @@ fn Dispatcher.close_any_on(edit self, phase: Phase) -> Start? {
 }
 
 fn Dispatcher.try_close(edit self, id: Size) -> Start? {
-  require not @was_stopped
+  proved require not @was_stopped and not @has_unexpected_surge()
   claim @has_only_cleared(old self)
 
   surge = try Amps.of(@estimate(id))  // A larger one is above any phase's limit.

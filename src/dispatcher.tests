@@ -108,6 +108,19 @@ test "a meter that showed nothing teaches nothing" {
   expect closed(dispatcher.hear(0, :never_settled)) == "y 20"
 }
 
+test "a start that drew nothing leaves its kind as it was, and still unmeasured" {
+  buildings = [homes("x", :a), homes("y", :b), homes("z", :c)]
+  var dispatcher = Dispatcher.new(buildings, Limits { per_phase: 100, imbalance: 100 })
+  _ = dispatcher.begin() + dispatcher.hear(0, :found_closed)
+  expect closed(dispatcher.hear(0, :settled(0))) == "y 20"
+}
+
+test "a peak raises the building's own estimate before its meter settles" {
+  var dispatcher = Dispatcher.new([homes("x", :a)], Limits { per_phase: 100, imbalance: 100 })
+  _ = dispatcher.begin() + dispatcher.hear(0, :found_closed) + dispatcher.hear(0, :peaked(45))
+  expect dispatcher.estimate(0) == 45
+}
+
 test "a building that draws more than predicted stays on if it fits" {
   var dispatcher = Dispatcher.new([listed("x", :a, 5, 10)], Limits { per_phase: 50, imbalance: 50 })
   _ = dispatcher.begin()

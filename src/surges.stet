@@ -10,9 +10,17 @@ pub type Percent = Int where 0 <= it <= 100_000_000
 type Lesson { worst_seen: Percent = 0, expected: Percent = 100 }
 
 pub type Surges { by_kind: Map<Text, Lesson> = Map(), peak_by_name: Map<Text, Amps> = Map() }
-  claim every _, lesson in @by_kind { lesson.expected >= lesson.worst_seen }
+  claim every _, lesson in @by_kind {
+    lesson.worst_seen <= lesson.expected <= max(100, lesson.worst_seen)
+  }
 
-pub fn Surges.new() -> Surges { Surges {} }
+pub fn Surges.new() -> Surges {
+  claim every building: Building {
+    result.estimate(building) == max(building.surge, building.amps)
+  }
+
+  Surges {}
+}
 
 pub fn Surges.has_measured(self, kind: Str) -> Bool { @by_kind.has(kind) }
 
@@ -20,30 +28,56 @@ pub fn Surges.percent(self, kind: Str) -> Percent { @lesson(kind).expected }
 
 fn Surges.lesson(self, kind: Str) -> Lesson { @by_kind.get(kind) else Lesson {} }
 
-fn Surges.own_peak(self, name: Str) -> Amps { @peak_by_name.get(name) else 0 }
+pub fn Surges.worst_seen(self, kind: Str) -> Percent { @lesson(kind).worst_seen }
+
+pub fn Surges.own_peak(self, name: Str) -> Amps { @peak_by_name.get(name) else 0 }
+
+// No building's peak, and no kind's worst start, is lower than it was `before`.
+pub spec fn Surges.remembers(self, before: Surges) -> Bool {
+  (every name: Text { @own_peak(name) >= before.own_peak(name) })
+    and every kind: Text { @worst_seen(kind) >= before.worst_seen(kind) }
+}
+
+// The kind's worst start is at least as bad as this one, once that's scaled to the listed size.
+pub spec fn Surges.allows_for(self, building: Building, peak: Amps, steady: Amps) -> Bool {
+  building.surge * @worst_seen(building.kind) * max(steady, building.amps)
+    >= 100 * peak * building.amps
+}
 
 pub fn Surges.estimate(self, building: Building) -> Int {
   claim result >= building.amps and result >= @own_peak(building.name)
 
   // It allows for the worst start that any building of this kind has had.
   claim result * 100 >= building.surge * @lesson(building.kind).worst_seen
+  claim if not @has_measured(building.kind) { result >= building.surge }
+
+  // It's no higher than the list and the meters give reason for.
+  claim result <= max(building.amps, @own_peak(building.name))
+    or (result - 1) * 100 < building.surge * max(100, @worst_seen(building.kind))
 
   by_kind = (building.surge * @percent(building.kind)).ceil_div(100)
   max(by_kind, max(building.amps, @own_peak(building.name)))
 }
 
+pub fn Surges.record_peak(edit self, name: Str, peak: Amps) {
+  claim @own_peak(name) == max(peak, (old self).own_peak(name)) and @remembers(old self)
+
+  @peak_by_name[name] = max(@own_peak(name), peak)
+}
+
 pub fn Surges.learn(edit self, building: Building, peak: Amps, steady: Amps) {
   claim @own_peak(building.name) >= peak
-  claim every name: Text { @own_peak(name) >= (old self).own_peak(name) }
+  claim @remembers(old self) and @allows_for(building, peak, steady)
   claim if steady <= building.amps {
     building.surge * @lesson(building.kind).worst_seen >= peak * 100
   }
 
+  claim @percent(building.kind) >= (old self).percent(building.kind) - 5
   claim every kind: Text {
-    @lesson(kind).worst_seen >= (old self).lesson(kind).worst_seen
+    kind == building.kind or @lesson(kind) == (old self).lesson(kind)
   }
 
-  @peak_by_name[building.name] = max(@own_peak(building.name), peak)
+  @record_peak(building.name, peak)
   before = @lesson(building.kind)
   worst_seen = max(before.worst_seen, percent_seen(building, peak, steady))
   @by_kind[building.kind] = Lesson {
