@@ -60,6 +60,8 @@ fn section(heading: Str, ids: [Size], outcome: Dispatcher) -> Text {
 }
 
 fn detail(outcome: Dispatcher, forecast: Forecast, id: Size) -> Text {
+  proved require outcome.board.adds_up_to(forecast)
+
   circuit = outcome.board.circuits[id]
   match circuit.stage {
     :on => "draws {circuit.steady} A"
@@ -69,12 +71,28 @@ fn detail(outcome: Dispatcher, forecast: Forecast, id: Size) -> Text {
     :given_up if circuit.peak > 0 =>
       "drew {circuit.peak} A on its last attempt, with {circuit.predicted} A set aside"
     :given_up => "its switch was still open after {circuit.attempts} attempts"
-    :waiting if outcome.was_stopped => "the run was stopped while it was waiting"
-    :waiting => {
-      breach = outcome.obstacle(forecast, id) else panic("a building that fits was left off")
-      "with its {outcome.estimate(id)} A surge, {explain(breach, outcome.board.limits)}"
+    :waiting => match why_waiting(outcome, forecast, id) {
+      :stopped => "the run was stopped while it was waiting"
+      :no_room(breach) =>
+        "with its {outcome.estimate(id)} A surge, {explain(breach, outcome.board.limits)}"
+      :overlooked => "it was overlooked, though there's room for its {outcome.estimate(id)} A surge"
     }
   }
+}
+
+// Only a bug could overlook a building. That isn't a panic, since switches have moved by now and
+// the operator needs the rest of the account.
+type Wait = stopped | no_room(Breach) | overlooked
+
+fn why_waiting(outcome: Dispatcher, forecast: Forecast, id: Size) -> Wait {
+  proved require outcome.board.adds_up_to(forecast)
+  require outcome.board.circuits[id].stage is :waiting
+  claim (result is :stopped) == outcome.was_stopped
+  claim if result is :no_room(_) { not outcome.could_start(id) }
+  claim if outcome.is_finished() and outcome.overlooks_nobody() { result is not :overlooked }
+
+  if outcome.was_stopped { return :stopped }
+  if outcome.obstacle(forecast, id) is some(breach) { :no_room(breach) } else { :overlooked }
 }
 
 fn explain(breach: Breach, limits: Limits) -> Text {

@@ -15,11 +15,11 @@ pub fn Board.new(buildings: [Building], limits: Limits) -> Board {
   Board { limits, circuits: buildings.map(building => Circuit { phase: building.phase }) }
 }
 
-spec fn most_on(circuits: [Circuit], phase: Phase) -> Int {
+pub spec fn most_on(circuits: [Circuit], phase: Phase) -> Int {
   circuits.sum(each => if each.phase == phase { each.most() } else { 0 })
 }
 
-spec fn least_on(circuits: [Circuit], phase: Phase) -> Int {
+pub spec fn least_on(circuits: [Circuit], phase: Phase) -> Int {
   circuits.sum(each => if each.phase == phase { each.least() } else { 0 })
 }
 
@@ -31,11 +31,25 @@ pub spec fn are_within(circuits: [Circuit], limits: Limits) -> Bool {
   }
 }
 
-pub fn Board.forecast(self) -> Forecast {
-  claim every phase: Phase {
-    result.most.on(phase) == most_on(@circuits, phase)
-      and result.least.on(phase) == least_on(@circuits, phase)
+// Whether there's room on a phase for one more surge.
+pub spec fn Board.has_room(self, phase: Phase, surge: Int) -> Bool {
+  every each: Phase {
+    most = most_on(@circuits, each) + if each == phase { surge } else { 0 }
+    most <= @limits.per_phase and every other: Phase {
+      other == each or most - least_on(@circuits, other) <= @limits.imbalance
+    }
   }
+}
+
+pub spec fn Board.adds_up_to(self, forecast: Forecast) -> Bool {
+  every phase: Phase {
+    forecast.most.on(phase) == most_on(@circuits, phase)
+      and forecast.least.on(phase) == least_on(@circuits, phase)
+  }
+}
+
+pub fn Board.forecast(self) -> Forecast {
+  claim @adds_up_to(result)
 
   var forecast = Forecast {}
   for each in @circuits {
@@ -61,8 +75,7 @@ pub fn Board.try_close(edit self, id: Size, surge: Amps) -> Bool {
   }
 
   // It's refused only if it doesn't fit, and nothing else changes.
-  claim result
-    == supply.allows(@limits, (old self).forecast().with_start(old @circuits[id].phase, surge))
+  claim result == (old self).has_room(old @circuits[id].phase, surge)
   claim if not result { @circuits == old @circuits }
   claim @circuits.size == old @circuits.size and @limits == old @limits
   claim @circuits[id].phase == old @circuits[id].phase
@@ -108,4 +121,8 @@ pub fn Board.shed_if_overdrawn(edit self, id: Size) {
   }
 }
 
-pub fn Board.is_busy(self) -> Bool { @circuits.any(each => each.stage.is_busy) }
+pub fn Board.is_busy(self) -> Bool {
+  claim result == any each in @circuits { each.stage is :closing | :silent | :starting | :opening }
+
+  @circuits.any(each => each.stage.is_busy)
+}

@@ -24,6 +24,17 @@ pub type Dispatcher {
   claim @board.circuits.size == @buildings.size
   claim every id in 0..@buildings.size { @board.circuits[id].phase == @buildings[id].phase }
   claim every id in @queue { id < @buildings.size }
+  claim every id in 0..@buildings.size { @queue.has(id) }
+
+// The building is waiting, though there's room for it.
+pub spec fn Dispatcher.could_start(self, id: Size) -> Bool {
+  @board.circuits[id].stage is :waiting and @board.has_room(@buildings[id].phase, @estimate(id))
+}
+
+// Unless it was stopped, the run doesn't finish while there's room for anyone who's waiting.
+pub spec fn Dispatcher.overlooks_nobody(self) -> Bool {
+  @was_stopped or not @is_finished() or every id in 0..@buildings.size { not @could_start(id) }
+}
 
 // The board has set aside this building's current estimate, and is within its limits.
 spec fn Dispatcher.is_cleared(self, id: Size) -> Bool {
@@ -65,7 +76,7 @@ pub fn Dispatcher.new(buildings: [Building], limits: Limits) -> Dispatcher {
 }
 
 pub fn Dispatcher.begin(edit self) -> List<Event> {
-  claim @has_only_cleared(old self)
+  claim @has_only_cleared(old self) and @overlooks_nobody()
 
   @close_next_group()
 }
@@ -73,7 +84,7 @@ pub fn Dispatcher.begin(edit self) -> List<Event> {
 pub fn Dispatcher.hear(edit self, id: Size, news: News) -> List<Event> {
   require id < @buildings.size
   claim @buildings == old @buildings and @board.limits == old @board.limits
-  claim @was_stopped == old @was_stopped
+  claim @was_stopped == old @was_stopped and @overlooks_nobody()
 
   // Whichever switch comes to be closing has room for its latest estimate.
   claim every other in 0..@buildings.size { other == id or @is_same_or_cleared(old self, other) }
@@ -130,6 +141,9 @@ pub fn Dispatcher.estimate(self, id: Size) -> Int {
 
 // Returns the limit that stops a waiting building from starting, if there is one.
 pub fn Dispatcher.obstacle(self, forecast: Forecast, id: Size) -> Breach? {
+  proved require @board.adds_up_to(forecast)
+  claim (result is none) == @board.has_room(@buildings[id].phase, @estimate(id))
+
   @board.limits.breach(forecast.with_start(@buildings[id].phase, @estimate(id)))
 }
 
@@ -150,7 +164,7 @@ fn Dispatcher.learn_from(edit self, id: Size) -> List<Event> {
 }
 
 fn Dispatcher.close_next_group(edit self) -> List<Event> {
-  claim @has_only_cleared(old self)
+  claim @has_only_cleared(old self) and @overlooks_nobody()
 
   if @was_stopped { return [] }
 
@@ -189,15 +203,21 @@ fn Dispatcher.close_in_order(edit self) -> List<Start> {
 // When no phase's next building fits and waiting can't help, later ones may go ahead. Load on the
 // other phases may yet make room for the first in the queue, so its own phase is the last resort.
 fn Dispatcher.close_out_of_order(edit self) -> List<Start> {
-  proved require not @was_stopped and not @has_unexpected_surge()
-  claim @has_only_cleared(old self)
+  proved require not @was_stopped and @is_finished()
+  claim @has_only_cleared(old self) and @overlooks_nobody()
 
   lasting = @lasting_loads()
   first = @waiting().first_where(id => @could_fit_later(lasting, id)) else return []
   own_phase = @buildings[first].phase
   var group = List<Start>()
-  for phase in Phase.all {
+  for at, phase in Phase.all {
     invariant @has_only_cleared(old self)
+    invariant if group.is_empty() { identical(self, old self) } else { not @is_finished() }
+    invariant if group.is_empty() {
+      every id in 0..@buildings.size {
+        @buildings[id].phase == own_phase or Int(@buildings[id].phase) >= at or not @could_start(id)
+      }
+    }
 
     if phase != own_phase and @close_any_on(phase) is some(start) { group.push(start) }
   }
@@ -209,6 +229,10 @@ fn Dispatcher.close_out_of_order(edit self) -> List<Start> {
 fn Dispatcher.close_any_on(edit self, phase: Phase) -> Start? {
   proved require not @was_stopped and not @has_unexpected_surge()
   claim @has_only_cleared(old self)
+  claim if result is none { identical(self, old self) } else { not @is_finished() }
+  claim if @is_finished() {
+    every id in 0..@buildings.size { @buildings[id].phase != phase or not @could_start(id) }
+  }
 
   forecast = @board.forecast()
   chosen = try @waiting().first_where(id => {
@@ -223,6 +247,8 @@ fn Dispatcher.close_any_on(edit self, phase: Phase) -> Start? {
 fn Dispatcher.try_close(edit self, id: Size) -> Start? {
   proved require not @was_stopped and not @has_unexpected_surge()
   claim @has_only_cleared(old self)
+  claim (result is none) == not (old self).could_start(id)
+  claim if result is none { identical(self, old self) } else { not @is_finished() }
 
   surge = try Amps.of(@estimate(id))  // A larger one is above any phase's limit.
   if not @board.try_close(id, surge) { return none }
@@ -230,11 +256,17 @@ fn Dispatcher.try_close(edit self, id: Size) -> Start? {
 }
 
 fn Dispatcher.waiting(self) -> List<Size> {
+  claim every id in 0..@buildings.size { result.has(id) == (@board.circuits[id].stage is :waiting) }
+
   @queue.filter(id => @board.circuits[id].stage is :waiting)
 }
 
 // The loads that no news will take away.
 fn Dispatcher.lasting_loads(self) -> Loads {
+  claim if @is_finished() {
+    every phase: Phase { result.on(phase) == board.most_on(@board.circuits, phase) }
+  }
+
   var loads = Loads {}
   for each in @board.circuits {
     if not each.stage.is_busy { loads = loads.plus(each.phase, each.most()) }
@@ -245,6 +277,12 @@ fn Dispatcher.lasting_loads(self) -> Loads {
 
 // At best, a phase starts from a whole imbalance behind the others and peaks a whole one ahead.
 fn Dispatcher.could_fit_later(self, lasting: Loads, id: Size) -> Bool {
+  // It never rules out a building that fits now.
+  claim if @could_start(id)
+      and lasting.on(@buildings[id].phase) <= board.most_on(@board.circuits, @buildings[id].phase) {
+    result
+  }
+
   surge = @estimate(id)
   lasting.on(@buildings[id].phase) + surge <= @board.limits.per_phase
     and surge <= 2 * @board.limits.imbalance

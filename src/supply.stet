@@ -34,6 +34,11 @@ pub data Forecast { least: Loads = Loads {}, most: Loads = Loads {} }
 
 // A building that's told to start may draw its whole surge, or nothing at all.
 pub fn Forecast.with_start(self, phase: Phase, surge: Int) -> Forecast {
+  claim result.least == @least
+  claim every each: Phase {
+    result.most.on(each) == @most.on(each) + if each == phase { surge } else { 0 }
+  }
+
   Forecast { least: @least, most: @most.plus(phase, surge) }
 }
 
@@ -49,9 +54,20 @@ pub spec fn allows(limits: Limits, forecast: Forecast) -> Bool {
   }
 }
 
+// Its figures are the forecast's, and are above the limit.
+spec fn Breach.is_real(self, limits: Limits, forecast: Forecast) -> Bool {
+  match self {
+    :overload(phase, load) => load == forecast.most.on(phase) and load > limits.per_phase
+    :imbalance(ahead, behind, gap) => ahead != behind
+      and gap == forecast.most.on(ahead) - forecast.least.on(behind)
+      and gap > limits.imbalance
+  }
+}
+
 // Returns a way in which the forecast could break the limits, or none if it can't.
 pub fn Limits.breach(self, forecast: Forecast) -> Breach? {
   claim (result is none) == allows(self, forecast)
+  claim if result is some(breach) { breach.is_real(self, forecast) }
 
   for phase in Phase.all {
     load = forecast.most.on(phase)
