@@ -98,6 +98,12 @@ pub fn Board.hear(edit self, id: Size, news: News) {
     other == id or @circuits[other] == (old @circuits)[other]
   }
 
+  // Only a reading above what was set aside can take the board outside its limits.
+  claim if are_within(old @circuits, @limits)
+      and @circuits[id].most() <= (old @circuits[id]).most() {
+    are_within(@circuits, @limits)
+  }
+
   @circuits[id] = @circuits[id].after(news)
 }
 
@@ -107,6 +113,7 @@ pub fn Board.shed_if_overdrawn(edit self, id: Size) {
 
   // A building that keeps to its prediction never loses its power, and nor does anyone else.
   claim if (old @circuits[id]).most() <= old @circuits[id].predicted { @circuits == old @circuits }
+  claim if are_within(old @circuits, @limits) { @circuits == old @circuits }
   claim @circuits.size == old @circuits.size and @limits == old @limits
   claim every other in 0..@circuits.size {
     other == id or @circuits[other] == (old @circuits)[other]

@@ -25,6 +25,27 @@ pub type Dispatcher {
   claim every id in 0..@buildings.size { @board.circuits[id].phase == @buildings[id].phase }
   claim every id in @queue { id < @buildings.size }
   claim every id in 0..@buildings.size { @queue.has(id) }
+  claim every pub method {
+    @buildings == old @buildings
+      and @board.limits == old @board.limits
+      and (@was_stopped or not old @was_stopped)
+  }
+  // A switch comes to be closing only with room for its latest estimate.
+  claim every pub method {
+    every id, circuit in @board.circuits {
+      circuit.stage is not :closing or circuit == (old @board.circuits)[id] or @is_cleared(id)
+    }
+  }
+  // A load that other phases may be leaning on is never taken away.
+  claim every pub method {
+    every id, circuit in old @board.circuits {
+      circuit.stage is not :on or @board.circuits[id] == circuit
+    }
+  }
+  claim every pub method { @surges.remembers(old @surges) }
+  claim every pub method {
+    if (old self).overlooks_nobody() { @overlooks_nobody() }
+  }
 
 // The building is waiting, though there's room for it.
 pub spec fn Dispatcher.could_start(self, id: Size) -> Bool {
@@ -83,10 +104,9 @@ pub fn Dispatcher.begin(edit self) -> List<Event> {
 
 pub fn Dispatcher.hear(edit self, id: Size, news: News) -> List<Event> {
   require id < @buildings.size
-  claim @buildings == old @buildings and @board.limits == old @board.limits
   claim @was_stopped == old @was_stopped and @overlooks_nobody()
 
-  // Whichever switch comes to be closing has room for its latest estimate.
+  // News of one building changes no other, except to clear it to close.
   claim every other in 0..@buildings.size { other == id or @is_same_or_cleared(old self, other) }
 
   // The board hears the news as it came. The building may then be tried again, or shed.
@@ -97,8 +117,13 @@ pub fn Dispatcher.hear(edit self, id: Size, news: News) -> List<Event> {
       and news is :settled(_) | :never_settled
       and @board.circuits[id] == Circuit { ..heard, stage: :opening })
 
+  // The generator stays within its limits for as long as no meter reads above what was set aside.
+  claim if board.are_within(old @board.circuits, @board.limits)
+      and heard.most() <= (old @board.circuits[id]).most() {
+    board.are_within(@board.circuits, @board.limits)
+  }
+
   // Every reading reaches the building's own estimate at once, and its kind's when the start ends.
-  claim @surges.remembers(old @surges)
   claim if news is :peaked(amps) | :settled(amps) { @surges.own_peak(@buildings[id].name) >= amps }
   claim if news is :settled(amps) { @surges.allows_for(@buildings[id], heard.peak, amps) }
   claim if news is :never_settled { @surges.allows_for(@buildings[id], heard.peak, 0) }
