@@ -1,62 +1,92 @@
 // The final account: who has power, who was left off and why.
 import unicode
 import ./block { Phase }
-import ./circuit { Circuit }
+import ./circuit { Stage }
 import ./dispatcher { Dispatcher }
 import ./street { Strain }
 import ./supply { Breach, Forecast, Limits }
 
-// The ids of the buildings under each heading.
-pub data Roll { powered: List<Size> = [], left_off: List<Size> = [], unknown: List<Size> = [] }
+pub data Row { name: Text, phase: Phase, detail: Text }
 
-spec fn times(ids: [Size], id: Int) -> Int { ids.count(each => each == id) }
+// The rows under each heading.
+pub data Account { powered: List<Row> = [], left_off: List<Row> = [], unknown: List<Row> = [] }
 
-pub fn roll_of(circuits: [Circuit]) -> Roll {
-  // Every building appears exactly once, and nothing else does.
-  claim every id in 0..circuits.size {
-    times(result.powered, id) + times(result.left_off, id) + times(result.unknown, id) == 1
+spec fn Account.times(self, name: Text) -> Int {
+  @powered.count(row => row.name == name)
+    + @left_off.count(row => row.name == name)
+    + @unknown.count(row => row.name == name)
+}
+
+// Each row is that of a building at one of these stages.
+spec fn are_at(rows: [Row], stages: [Stage], outcome: Dispatcher) -> Bool {
+  every row in rows {
+    any id, building in outcome.buildings {
+      row.name == building.name and row.phase == building.phase and stages.has(outcome.stage_of(id))
+    }
   }
+}
 
-  claim result.powered.size + result.left_off.size + result.unknown.size == circuits.size
+pub fn of(outcome: Dispatcher) -> Account {
+  // A name has as many rows as it has buildings, which for a list that `block.parse` read is one.
+  claim every name: Text {
+    result.times(name) == outcome.buildings.count(building => building.name == name)
+  }
 
   // Nobody is said to have power, or to be off, on a guess.
-  claim every id in result.powered { circuits[id].stage is :starting | :on | :unmetered }
-  claim every id in result.left_off { circuits[id].stage is :waiting | :given_up }
+  claim are_at(result.powered, [:starting, :on, :unmetered], outcome)
+  claim are_at(result.left_off, [:waiting, :given_up], outcome)
+  claim are_at(result.unknown, [:closing, :silent, :opening, :unreachable], outcome)
 
-  var roll = Roll {}
-  for id, each in circuits {
-    invariant every other: Int {
-      times(roll.powered, other) + times(roll.left_off, other) + times(roll.unknown, other)
-        == if 0 <= other < id { 1 } else { 0 }
-    }
-
-    match each.stage {
-      :starting | :on | :unmetered => roll.powered.push(id)
-      :waiting | :given_up => roll.left_off.push(id)
-      :closing | :silent | :opening | :unreachable => roll.unknown.push(id)
-    }
-  }
-
-  roll
-}
-
-pub fn text(outcome: Dispatcher) -> Text {
-  roll = roll_of(outcome.board.circuits)
-  section("Has power", roll.powered, outcome)
-    + section("Left off", roll.left_off, outcome)
-    + section("Unknown, so treat as live and check by hand", roll.unknown, outcome)
-}
-
-fn section(heading: Str, ids: [Size], outcome: Dispatcher) -> Text {
-  if ids.is_empty() { return "" }
   forecast = outcome.board.forecast()
-  var rows = List<List<Text>>()
-  for id in ids {
-    building = outcome.buildings[id]
-    rows.push(["  {building.name}", building.phase.letter, detail(outcome, forecast, id)])
+  var account = Account {}
+  for id, building in outcome.buildings {
+    invariant every name: Text {
+      account.times(name) == outcome.buildings[..id].count(each => each.name == name)
+    }
+
+    invariant are_at(account.powered, [:starting, :on, :unmetered], outcome)
+    invariant are_at(account.left_off, [:waiting, :given_up], outcome)
+    invariant are_at(account.unknown, [:closing, :silent, :opening, :unreachable], outcome)
+
+    row = Row { name: building.name, phase: building.phase, detail: detail(outcome, forecast, id) }
+    match outcome.stage_of(id) {
+      :starting | :on | :unmetered => account.powered.push(row)
+      :waiting | :given_up => account.left_off.push(row)
+      :closing | :silent | :opening | :unreachable => account.unknown.push(row)
+    }
   }
 
-  "{heading} ({ids.size})\n{unicode.format_table(rows, [])}\n"
+  account
+}
+
+pub fn Account.text(self) -> Text {
+  // The text is the three lists, each under its own heading, and nothing else.
+  claim result
+    == section("Has power", @powered)
+      + section("Left off", @left_off)
+      + section("Unknown, so treat as live and check by hand", @unknown)
+
+  section("Has power", @powered)
+    + section("Left off", @left_off)
+    + section("Unknown, so treat as live and check by hand", @unknown)
+}
+
+fn section(heading: Str, rows: [Row]) -> Text {
+  // The table that's returned was made from every row, once and in order.
+  claim if rows.is_empty() {
+    result.is_empty()
+  } else {
+    any unicode.format_table(lines, _) returned table {
+      result == "{heading} ({rows.size})\n{table}\n"
+        and lines.size == rows.size
+        and every at, row in rows { lines[at] == ["  {row.name}", row.phase.letter, row.detail] }
+    }
+  }
+
+  if rows.is_empty() { return "" }
+  var cells = List<List<Text>>()
+  for row in rows { cells.push(["  {row.name}", row.phase.letter, row.detail]) }
+  "{heading} ({rows.size})\n{unicode.format_table(cells, [])}\n"
 }
 
 fn detail(outcome: Dispatcher, forecast: Forecast, id: Size) -> Text {

@@ -7,7 +7,7 @@ test "a building that was overlooked is owned up to, and the rest of the account
   ]
 
   never_begun = Dispatcher.new(buildings, Limits { per_phase: 100, imbalance: 60 })
-  expect text(never_begun) == """
+  expect of(never_begun).text() == """
     Left off (2)
       Saab   A  it was overlooked, though there's room for its 25 A surge
       Tower  B  with its 101 A surge, phase B could reach 101 A (limit 100)

@@ -67,8 +67,14 @@ Row is csv.Csv
 const required_columns: [Str] = ["name", "phase", "amps", "surge"]
 const optional_columns: [Str] = ["kind", "priority", "real_amps", "real_surge", "fault"]
 
+spec fn has_distinct_names(buildings: [Building]) -> Bool {
+  every building in buildings { buildings.count(other => other.name == building.name) == 1 }
+}
+
 // Reads a CSV file that has a row for each building.
 pub fn parse(text: Str) -> Block {
+  claim if succeeds { has_distinct_names(result.buildings) }
+
   read_rows(text) catch e {
     match e {
       BadList(problem) => fail problem
@@ -86,6 +92,9 @@ fn read_rows(text: Str) -> Block {
   options = csv.RecordOptions { allow_missing: optional_columns, trim_cells: true }
   var block = Block {}, names = Set<Text>()
   while reader.next() {
+    invariant has_distinct_names(block.buildings)
+    invariant every building in block.buildings { names.has(unicode.name_key(building.name)) }
+
     row = reader.decode<Row>(options)
     if row.mistake() is some(mistake) { fail BadList { reason: "line {reader.line}: {mistake}" } }
     if not names.add(unicode.name_key(row.name)) {

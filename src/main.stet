@@ -35,21 +35,32 @@ Options is cli.Cli {
 
 // Returns the exit code, which is 0 only if everyone has power and the generator kept its limits.
 fn run(listed: Block, limits: Limits, speed: Speed) -> u8 {
+  // The account of this run is written once, or else the exit code says that it was lost.
+  claim before io.write_stdout(bytes) {
+    any crew.restore(buildings, given, _) returned ended {
+      buildings == listed.buildings
+        and given == limits
+        and bytes.starts_with(account.of(ended).text())
+    }
+  }
+
+  claim io.write_stdout.calls.size == 1 and (result == 3 or io.write_stdout returned _)
+
   pace = Pace.new(speed)
   (outcome, strain) = with Simulation = Street.new(listed.realities) {
     restored = with Switches = (Radio { pace }) { crew.restore(listed.buildings, limits, pace) }
     (restored, Simulation.strain())
   }
 
-  text = account.text(outcome)
+  listing = account.of(outcome)
+  text = listing.text()
     + account.load_line(outcome.board.forecast())
     + account.strain_lines(strain, limits)
   tasks.uncanceled(forever, () => io.write_stdout(text)) catch e {
     return report(3, "the account was lost: {e}")
   }
 
-  powered = account.roll_of(outcome.board.circuits).powered
-  if powered.size == listed.buildings.size and strain.is_within(limits) { 0 } else { 1 }
+  if listing.powered.size == listed.buildings.size and strain.is_within(limits) { 0 } else { 1 }
 }
 
 fn report(exit_code: u8, message: Str) -> u8 {
