@@ -27,6 +27,9 @@ spec fn are_at(rows: [Row], stages: [Stage], outcome: Dispatcher) -> Bool {
 }
 
 pub fn of(outcome: Dispatcher) -> Account {
+  // A panic would lose the account. It would take trillions of buildings to overflow `plus`.
+  claim never panics except [supply.Loads.plus]
+
   // A name has as many rows as it has buildings, which for a list that `block.parse` read is one.
   claim every name: Text {
     result.times(name) == outcome.buildings.count(building => building.name == name)
@@ -60,6 +63,8 @@ pub fn of(outcome: Dispatcher) -> Account {
 }
 
 pub fn Account.text(self) -> Text {
+  claim never panics
+
   // The text is the three lists, each under its own heading, and nothing else.
   claim result
     == section("Has power", @powered)
@@ -90,7 +95,7 @@ fn section(heading: Str, rows: [Row]) -> Text {
 }
 
 fn detail(outcome: Dispatcher, forecast: Forecast, id: Size) -> Text {
-  proved require outcome.board.adds_up_to(forecast)
+  proved require id < outcome.buildings.size and outcome.board.adds_up_to(forecast)
 
   circuit = outcome.board.circuits[id]
   match circuit.stage {
@@ -115,7 +120,7 @@ fn detail(outcome: Dispatcher, forecast: Forecast, id: Size) -> Text {
 type Wait = stopped | no_room(Breach) | overlooked
 
 fn why_waiting(outcome: Dispatcher, forecast: Forecast, id: Size) -> Wait {
-  proved require outcome.board.adds_up_to(forecast)
+  proved require id < outcome.buildings.size and outcome.board.adds_up_to(forecast)
   require outcome.board.circuits[id].stage is :waiting
   claim (result is :stopped) == outcome.was_stopped
   claim if result is :no_room(_) { not outcome.could_start(id) }
@@ -135,6 +140,8 @@ fn explain(breach: Breach, limits: Limits) -> Text {
 
 // What each phase carries at the end.
 pub fn load_line(forecast: Forecast) -> Text {
+  claim never panics
+
   loads = Phase.all.map(phase => {
     (least, most) = (forecast.least.on(phase), forecast.most.on(phase))
     if least == most {
@@ -149,6 +156,8 @@ pub fn load_line(forecast: Forecast) -> Text {
 
 // What the simulated generator really went through.
 pub fn strain_lines(strain: Strain, limits: Limits) -> Text {
+  claim never panics
+
   peaks = Phase.all.map(phase => "{strain.peaks.on(phase)} A on {phase.letter}")
   var lines = "Simulated peaks: {peaks.join(", ")}; widest gap {strain.widest_gap} A\n"
   if not strain.is_within(limits) {

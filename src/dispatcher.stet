@@ -158,6 +158,8 @@ pub fn Dispatcher.stage_of(self, id: Size) -> Stage { @board.circuits[id].stage 
 pub fn Dispatcher.snapshot(self) -> Dispatcher { self }
 
 pub fn Dispatcher.estimate(self, id: Size) -> Int {
+  require id < @buildings.size
+  claim never panics
   claim result == @surges.estimate(@buildings[id])
   claim result >= @surges.own_peak(@buildings[id].name)
 
@@ -166,7 +168,8 @@ pub fn Dispatcher.estimate(self, id: Size) -> Int {
 
 // Returns the limit that stops a waiting building from starting, if there is one.
 pub fn Dispatcher.obstacle(self, forecast: Forecast, id: Size) -> Breach? {
-  proved require @board.adds_up_to(forecast)
+  proved require id < @buildings.size and @board.adds_up_to(forecast)
+  claim never panics except [supply.Loads.plus]
   claim (result is none) == @board.has_room(@buildings[id].phase, @estimate(id))
 
   @board.limits.breach(forecast.with_start(@buildings[id].phase, @estimate(id)))
