@@ -35,8 +35,9 @@
 - A building that settles above its listed `amps` has its peak scaled down to that size before it
   revises its kind.
 - Nothing closes while a building that surged above its prediction has yet to settle.
-- A meter has settled when three readings in a row are equal. After 20 tries without that, the
-  building keeps its power, stays counted at its surge, and balances nothing.
+- A meter has settled when three readings in a row are equal, with none missed between them. After
+  20 tries without that, the building keeps its power, stays counted at its surge, and balances
+  nothing.
 - A silent switch is checked up to four times. If it never answers, it's counted for the rest of the
   run, and listed as unknown.
 - A switch ignores an order that's older than one it has seen, so a check can't be overtaken.

@@ -144,14 +144,18 @@ spec fn are_peaks_reported() -> Bool {
   }
 }
 
-spec fn times_read(amps: Amps) -> Int {
-  Switches.read_meter.calls.count(call => call.result is some(:ok(shown)) and shown.amps == amps)
+// The meter answered each of the last `count` calls, and showed `amps` every time.
+spec fn has_held(amps: Amps, count: Int) -> Bool {
+  calls = Switches.read_meter.calls
+  calls.size >= count and every at in calls.size - count..calls.size {
+    calls[at].result is some(:ok(reading)) and reading.amps == amps
+  }
 }
 
 // Each new peak is reported at once, since it may be more than the board has allowed for.
 fn Link.watch_meter(self) -> News {
   claim are_peaks_reported()
-  claim if result is :settled(amps) { times_read(amps) >= 3 }
+  claim if result is :settled(amps) { has_held(amps, 3) }
 
   var peak: Amps = 0, recent = List<Amps>()
   for _ in 0..max_readings {
@@ -160,7 +164,7 @@ fn Link.watch_meter(self) -> News {
     }
 
     invariant every amps in recent { recent.last() == amps }
-    invariant if recent.last() is some(amps) { times_read(amps) >= recent.size }
+    invariant if recent.last() is some(amps) { has_held(amps, recent.size) }
 
     invariant peak == 0 or any Desk.hear(_, news) returned _ { news == :peaked(peak) }
 
@@ -173,6 +177,8 @@ fn Link.watch_meter(self) -> News {
       if recent.last() != reading.amps { recent.clear() }
       recent.push(reading.amps)
       if recent.size == steady_readings { return :settled(reading.amps) }
+    } else {
+      recent.clear()  // The reading that was missed may have been different.
     }
 
     if not @pace.wait(reading_interval) { break }

@@ -202,3 +202,14 @@ test "orders that arrive after the run can't close a switch that was found open"
     if order is :close { expect Switches.send(0, order, serial) == :ok(:open) }
   }
 }
+
+test "equal readings with lost ones between them don't settle a meter" {
+  Switches.send.answer_next(:ok(:closed))
+  for _ in 0..max_readings / 2 {
+    Switches.read_meter.answer_next(:ok(switches.Reading { amps: 0, peak: 30 }))
+    Switches.read_meter.answer_next(:timed_out)
+  }
+
+  outcome = restore(parse("x,A,10,30,x,,").buildings, roomy, Pace.new(1))
+  expect outcome.stage_of(0) == :unmetered
+}
