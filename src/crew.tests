@@ -1,3 +1,4 @@
+import sim
 import ./block { Block, Fault, Phase, Priority, Reality }
 import ./radio { Radio, Simulation }
 import ./street { Strain, Street }
@@ -97,23 +98,23 @@ table ending(fault: Fault?) -> Stage {
 }
 
 // Works out from the final stages whether a surge would fit, without the board's help.
-fn has_room(done: Run, limits: Limits, phase: Phase, surge: Int) -> Bool {
+fn has_room(outcome: Dispatcher, limits: Limits, phase: Phase, surge: Int) -> Bool {
   var counted = [0; 3], certain = [0; 3]
   counted[Int(phase)] = surge
-  for id, each in done.outcome.board.circuits {
+  for each in outcome.board.circuits {
     line = Int(each.phase)
-    amps = done.outcome.buildings[id].amps
     if each.stage is :on {
-      counted[line] += amps
-      certain[line] += amps
+      counted[line] += each.steady
+      certain[line] += each.steady
     }
 
-    if each.stage is :unreachable | :unmetered { counted[line] += each.predicted }
+    if each.stage is :unreachable | :unmetered { counted[line] += max(each.predicted, each.peak) }
   }
 
-  own = Int(phase)
-  counted[own] <= limits.per_phase
-    and [1, 2].all(next => counted[own] - certain[(own + next) % 3] <= limits.imbalance)
+  [0, 1, 2].all(line => {
+    counted[line] <= limits.per_phase
+      and [1, 2].all(next => counted[line] - certain[(line + next) % 3] <= limits.imbalance)
+  })
 }
 
 test "any block that surges no more than listed is restored safely, as far as there's room" (
@@ -126,37 +127,137 @@ test "any block that surges no more than listed is restored safely, as far as th
   expect done.strain.is_within(limits)
   for id, stage in done.stages() {
     if stage is :waiting {
-      expect not has_room(done, limits, samples[id].phase, done.outcome.estimate(id))
+      expect not has_room(done.outcome, limits, samples[id].phase, done.outcome.estimate(id))
     } else {
       expect stage == ending(samples[id].fault)
+      if stage is :on {
+        expect done.outcome.board.circuits[id].steady == 5 * samples[id].amps
+      }
     }
   }
+}
+
+fn enlarged(reality: Reality, times: Tens) -> Reality {
+  Reality { ..reality, amps: reality.amps * times, surge: reality.surge * times }
 }
 
 test "however wrong the list is, the run ends with the known loads within the limits" (
   samples: List<(Sample, Tens)>,
 ) {
   var listed = block_of(samples.map(((sample, _)) => sample))
-  for id, (_, size) in samples {
-    edit reality = listed.realities[id]
-    (reality.amps, reality.surge) = (reality.amps * size, reality.surge * size)
-  }
+  for id, (_, size) in samples { listed.realities[id] = enlarged(listed.realities[id], size) }
 
   limits = Limits { per_phase: 120, imbalance: 60 }
   expect limits.breach(run_block(listed, limits).outcome.board.forecast()) is none
 }
 
-// A sound street behind a link with no delays of its own, for `simulate` to disturb.
-shared type Wire { street: Street, pace: Pace }
+// What becomes of a call. An order that's held up lands after the switch's next answer, and one
+// that's stranded lands after the run.
+type Fate = arrives | lost | unanswered | held_up | stranded
+type FatesById = Map<Int, List<Fate>>
+
+data Delayed { id: Size, order: Order, serial: Int, fate: Fate }
+
+// A street behind a link whose calls meet the fates that they're given, last first. After that
+// they arrive, unless `simulate` says otherwise.
+shared type Wire {
+  street: Street,
+  pace: Pace,
+  order_fates: FatesById,
+  reading_fates: FatesById,
+  delayed: List<Delayed> = [],
+  peaks_shown: Map<Int, Amps> = Map(),
+  last_close_at: Duration = 0s,
+}
+
+fn wire_to(
+  listed: Block,
+  order_fates: FatesById = Map(),
+  reading_fates: FatesById = Map(),
+) -> Wire {
+  Wire { street: Street.new(listed.realities), pace: Pace.new(1), order_fates, reading_fates }
+}
+
+fn next_fate(edit fates: FatesById, id: Size) -> Fate {
+  fates.get_or_insert(id, []).pop() else :arrives
+}
+
+fn Wire.land(edit self, is_due: fn(Delayed) -> Bool) {
+  for late in @delayed.filter(is_due) {
+    _ = @street.deliver(late.id, late.order, late.serial, @pace.elapsed())
+  }
+
+  @delayed.retain(late => not is_due(late))
+}
+
+// A call that's delayed this long times out. A fake that said `:timed_out` would be asked again.
+const beyond_patience_ms = 3000
 
 Wire is Switches {
   fn send(edit self, id: Size, order: Order, serial: Int) -> Switches.send {
-    :ok(@street.deliver(id, order, serial, @pace.elapsed()) else panic("the switch is sound"))
+    if order is :close { @last_close_at = @pace.elapsed() }
+    fate = if sim.should_fail("order", "stranded") {
+      :stranded
+    } else {
+      next_fate(edit @order_fates, id)
+    }
+
+    if fate is :held_up | :stranded { @delayed.push(Delayed { id, order, serial, fate }) }
+    answer = if fate is :arrives | :unanswered {
+      @street.deliver(id, order, serial, @pace.elapsed())
+    } else {
+      none
+    }
+
+    if fate is :arrives and answer is some(position) {
+      @land(late => late.id == id and late.fate is :held_up)
+      return :ok(position)
+    }
+
+    Sim.delay(beyond_patience_ms)
+    :malformed
   }
 
   fn read_meter(edit self, id: Size) -> Switches.read_meter {
-    :ok(@street.read_meter(id, @pace.elapsed()) else panic("the meter is sound"))
+    fate = next_fate(edit @reading_fates, id)
+    answer = if fate is :lost { none } else { @street.read_meter(id, @pace.elapsed()) }
+    if fate is :arrives and answer is some(reading) {
+      @peaks_shown[id] = reading.peak
+      return :ok(reading)
+    }
+
+    Sim.delay(beyond_patience_ms)
+    :malformed
   }
+}
+
+fn restore_until(stop_at: Duration, listed: Block, limits: Limits) -> Dispatcher {
+  tasks.cancel_when(
+    () => restore(listed.buildings, limits, Pace.new(1)),
+    () => { _ = tasks.sleep(stop_at) },
+  )
+}
+
+// Lets every delayed order land, and then compares what the dispatcher believes with the street.
+fn Wire.expect_beliefs_true(edit self, outcome: Dispatcher, listed: Block) {
+  @land(_ => true)
+  for id, each in outcome.board.circuits {
+    position = @street.position(id)
+    match each.stage {
+      :on => expect position == :closed and each.most() == listed.realities[id].amps
+      :unmetered => expect position == :closed and each.most() >= each.predicted
+      :waiting | :given_up => expect position == :open
+      :unreachable => expect each.most() >= each.predicted and each.least() == 0
+      :closing | :silent | :starting | :opening => panic("the run ended with work in progress")
+    }
+  }
+}
+
+test "a stranded order times out, and is followed by a check and a new one"
+    with Switches = wire_to(parse("x,A,10,30,x,,"), Map.of_pairs([(0, [Fate.stranded])])) {
+  _ = restore(parse("x,A,10,30,x,,").buildings, roomy, Pace.new(1))
+  expect Switches.send.calls.map(call => (call.args.order, call.result))
+    == [(:close, :timed_out), (:check, :ok(:open)), (:close, :ok(:closed))]
 }
 
 fn tight_block() -> Block {
@@ -164,27 +265,100 @@ fn tight_block() -> Block {
 }
 
 test "whatever the link loses or delays, the generator is safe and the stages are true"
-    with Switches = Wire { street: Street.new(tight_block().realities), pace: Pace.new(1) } {
+    with Switches = wire_to(tight_block()) {
   limits = Limits { per_phase: 56, imbalance: 40 }
-  outcome = simulate(() => restore(tight_block().buildings, limits, Pace.new(1)))
+  stop_at = each(1h, 1s, 7s)
+  outcome = simulate(() => restore_until(stop_at, tight_block(), limits))
+  Switches.expect_beliefs_true(outcome, tight_block())
   expect Switches.street.strain().is_within(limits)
   for id, each in outcome.board.circuits {
-    position = Switches.send(id, :check, 1000)
-    match each.stage {
-      :on | :unmetered => expect position == :ok(:closed)
-      :waiting | :given_up => expect position == :ok(:open)
-      :unreachable => expect each.most() == outcome.buildings[id].surge
-      :closing | :silent | :starting | :opening => panic("the run ended with work in progress")
+    if each.stage is :unreachable { expect each.most() == outcome.buildings[id].surge }
+  }
+}
+
+// The garage can never fit. The cafe is opened again too, and fits once Saab has settled.
+fn misleading_block() -> Block {
+  block.parse("""
+    name,phase,amps,surge,kind,real_amps,real_surge
+    garage,A,10,30,garage,70,80
+    saab,B,5,35,saab,,
+    cafe,B,5,10,cafe,25,27
+    kiosk,A,10,25,kiosk,,
+    """)
+}
+
+const narrow = Limits { per_phase: 50, imbalance: 50 }
+
+test "buildings that are opened again come back only if they fit"
+    with Switches = wire_to(misleading_block()) {
+  outcome = restore(misleading_block().buildings, narrow, Pace.new(1))
+  expect outcome.board.circuits.map(each => (each.stage, each.attempts))
+    == [(:waiting, 1), (:on, 1), (:on, 2), (:on, 1)]
+}
+
+test "whatever the link loses or delays, the stages are true of buildings that were opened again"
+    with Switches = wire_to(misleading_block()) {
+  stop_at = each(1h, 1s, 5s)
+  outcome = simulate(() => restore_until(stop_at, misleading_block(), narrow))
+  Switches.expect_beliefs_true(outcome, misleading_block())
+
+  // The garage is only known to keep its power if its meter never gave it away.
+  garage = outcome.board.circuits[0]
+  expect garage.stage is not :on | :unmetered or garage.peak == 0
+}
+
+type Fates = List<Fate> where it.size <= 8
+type Seconds = Int where 0 <= it <= 40
+
+data Mishaps { orders: Fates, readings: Fates, times_listed: Tens }
+
+test "over any link, with any list and a stop at any time, the rules hold" (
+  samples: List<(Sample, Mishaps)>,
+  is_list_true: Bool,
+  stop_after: Seconds?,
+) {
+  var listed = block_of(samples.map(((sample, _)) => sample))
+  var order_fates = FatesById(), reading_fates = FatesById()
+  for id, (_, mishaps) in samples {
+    (order_fates[id], reading_fates[id]) = (mishaps.orders, mishaps.readings)
+    if not is_list_true {
+      listed.realities[id] = enlarged(listed.realities[id], mishaps.times_listed)
+    }
+  }
+
+  limits = Limits { per_phase: 120, imbalance: 60 }
+  stop_at = if stop_after is some(seconds) { 1s * seconds } else { 24h }
+  with Switches = wire_to(listed, order_fates, reading_fates) {
+    outcome = restore_until(stop_at, listed, limits)
+    Switches.expect_beliefs_true(outcome, listed)
+    if is_list_true { expect Switches.street.strain().is_within(limits) }
+    for id, peak in Switches.peaks_shown { expect outcome.estimate(id) >= peak }
+    for id, each in outcome.board.circuits {
+      if each.stage is :waiting and not outcome.was_stopped {
+        expect not has_room(outcome, limits, each.phase, outcome.estimate(id))
+      }
     }
   }
 }
 
-// `simulate` passes even if switches ignore the serials, so this holds orders up for longer.
+test "no order to close is sent after a stop, even to try a switch again" (
+  samples: List<(Sample, Fates)>,
+  stop_after: Seconds,
+) {
+  sim.set_max_delay(0ms)  // Otherwise an order that's decided just before the stop goes just after.
+  listed = block_of(samples.map(((sample, _)) => sample))
+  var order_fates = FatesById()
+  for id, (_, fates) in samples { order_fates[id] = fates }
+
+  stop_at = 1s * stop_after + 1ms
+  with Switches = wire_to(listed, order_fates) {
+    _ = restore_until(stop_at, listed, Limits { per_phase: 120, imbalance: 60 })
+    expect Switches.last_close_at < stop_at
+  }
+}
+
 test "orders that arrive after the run can't close a switch that was found open"
-    with Switches = Wire {
-      street: Street.new(parse("x,A,10,30,x,,").realities),
-      pace: Pace.new(1),
-    } {
+    with Switches = wire_to(parse("x,A,10,30,x,,")) {
   for _ in 0..circuit.max_attempts {
     Switches.send.answer_next(:timed_out)
     Switches.send.answer_next(:ok(:open))

@@ -40,7 +40,11 @@ pub fn Street.deliver(edit self, id: Size, order: Order, serial: Int, now: Durat
   }
 
   if fault == :mute or (fault == :lost_reply and is_first) { return none }
-  if site.closed_at is none { :open } else { :closed }
+  @position(id)
+}
+
+pub fn Street.position(self, id: Size) -> Position {
+  if @sites[id].closed_at is none { :open } else { :closed }
 }
 
 fn Site.open(edit self, now: Duration) {
