@@ -4,10 +4,11 @@ import server/scenarios { CommandResult, run_command, start_command, wait }
 const header = "name,phase,amps,surge,real_amps,real_surge,fault\n"
 const usual = "block.csv --limit 100 --imbalance 60"
 
-fn with_block(rows: Str, scene: fn()) {
-  list = header + rows
-  scenarios.run(main, autostart: false, files: [("block.csv", list[..])], scene)
+fn with_list(list: Str, scene: fn()) {
+  scenarios.run(main, autostart: false, files: [("block.csv", list)], scene)
 }
+
+fn with_block(rows: Str, scene: fn()) { with_list(header + rows, scene) }
 
 test "a block that fits is all reconnected" with scenarios {
   with_block("Saab,A,10,25,,,\nKhoury,B,12,20,11,20,\n", () => {
@@ -108,8 +109,7 @@ type Draw = Int where 1 <= it <= 70
 
 data Sample { phase: block.Phase, listed: (Draw, Draw), real: (Draw, Draw), fault: block.Fault? }
 
-test "every building is printed exactly once, however wrong the list is" (samples: List<Sample>)
-    with scenarios {
+fn rows_of(samples: [Sample]) -> Text {
   var rows = ""
   for id, sample in samples {
     Sample { phase, listed, real, .. } = sample
@@ -118,10 +118,33 @@ test "every building is printed exactly once, however wrong the list is" (sample
     rows += "{real.0},{real.0 + real.1 - 1},{fault}\n"
   }
 
-  with_block(rows, () => {
+  rows
+}
+
+test "every building is printed exactly once, however wrong the list is" (samples: List<Sample>)
+    with scenarios {
+  with_block(rows_of(samples), () => {
     result = run_command(usual)
     expect result.exit_code <= 1
     for id in 0..samples.size { expect result.stdout.count("<{id}>") == 1 }
+    expect not result.stdout.contains("overlooked")
+  })
+}
+
+// Blind starts first and its meter never answers, so the run is still going when the signal comes.
+test "every building is printed exactly once, whenever Ctrl-C comes" (
+  samples: List<Sample>,
+  tenths: Draw,
+) with scenarios {
+  var list = "kind,priority,{header}blind,high,Blind,C,1,1,,,no_meter\n"
+  for row in rows_of(samples).lines() { list += ",,{row}\n" }
+  with_list(list, () => {
+    process = start_command(usual)
+    wait(100ms * tenths)
+    process.signal(:int)
+    expect process.wait_for_exit(3m) == 130
+    for id in 0..samples.size { expect process.stdout().count("<{id}>") == 1 }
+    expect process.stdout().count("Blind") == 1
   })
 }
 
