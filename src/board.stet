@@ -5,6 +5,12 @@ import ./circuit { Circuit, News }
 import ./supply { Forecast, Limits }
 
 pub type Board { pub readonly limits: Limits, pub readonly circuits: List<Circuit> }
+  // No switch is cleared to close more than three times, and none is given up on sooner.
+  claim every each in @circuits {
+    each.attempts <= 3
+      and (each.stage is not :waiting or each.attempts < 3)
+      and (each.stage is not :given_up or each.attempts == 3)
+  }
 
 pub fn Board.new(buildings: [Building], limits: Limits) -> Board {
   claim result.limits == limits and result.circuits.size == buildings.size
@@ -79,6 +85,7 @@ pub fn Board.try_close(edit self, id: Size, surge: Amps) -> Bool {
   claim if not result { @circuits == old @circuits }
   claim @circuits.size == old @circuits.size and @limits == old @limits
   claim @circuits[id].phase == old @circuits[id].phase
+  claim if result { @circuits[id].attempts == old @circuits[id].attempts + 1 }
   claim every other in 0..@circuits.size {
     other == id or @circuits[other] == (old @circuits)[other]
   }
@@ -114,6 +121,12 @@ pub fn Board.shed_if_overdrawn(edit self, id: Size) {
   // A building that keeps to its prediction never loses its power, and nor does anyone else.
   claim if (old @circuits[id]).most() <= old @circuits[id].predicted { @circuits == old @circuits }
   claim if are_within(old @circuits, @limits) { @circuits == old @circuits }
+
+  // One that doesn't keep to it is opened whenever the board is outside its limits.
+  claim if (old @circuits[id]).most() > old @circuits[id].predicted {
+    @circuits[id].stage is :opening or are_within(@circuits, @limits)
+  }
+
   claim @circuits.size == old @circuits.size and @limits == old @limits
   claim every other in 0..@circuits.size {
     other == id or @circuits[other] == (old @circuits)[other]

@@ -117,6 +117,10 @@ pub fn Dispatcher.hear(edit self, id: Size, news: News) -> List<Event> {
       and news is :settled(_) | :never_settled
       and @board.circuits[id] == Circuit { ..heard, stage: :opening })
 
+  claim if news is :settled(_) | :never_settled and heard.most() > heard.predicted {
+    @board.circuits[id].stage is :opening or board.are_within(@board.circuits, @board.limits)
+  }
+
   // The generator stays within its limits for as long as no meter reads above what was set aside.
   claim if board.are_within(old @board.circuits, @board.limits)
       and heard.most() <= (old @board.circuits[id]).most() {
