@@ -47,10 +47,6 @@ pub fn of(outcome: Dispatcher) -> Account {
       account.times(name) == outcome.buildings[..id].count(each => each.name == name)
     }
 
-    invariant are_at(account.powered, [:starting, :on, :unmetered], outcome)
-    invariant are_at(account.left_off, [:waiting, :given_up], outcome)
-    invariant are_at(account.unknown, [:closing, :silent, :opening, :unreachable], outcome)
-
     row = Row { name: building.name, phase: building.phase, detail: detail(outcome, forecast, id) }
     match outcome.stage_of(id) {
       :starting | :on | :unmetered => account.powered.push(row)

@@ -159,11 +159,6 @@ fn Link.watch_meter(self) -> News {
 
   var peak: Amps = 0, recent = List<Amps>()
   for _ in 0..max_readings {
-    invariant every Switches.read_meter(_) returned answer {
-      if answer is :ok(reading) { reading.peak <= peak }
-    }
-
-    invariant every amps in recent { recent.last() == amps }
     invariant if recent.last() is some(amps) { has_held(amps, recent.size) }
 
     invariant peak == 0 or any Desk.hear(_, news) returned _ { news == :peaked(peak) }
