@@ -85,6 +85,8 @@ pub fn parse(text: Str) -> Block {
 }
 
 fn read_rows(text: Str) -> Block {
+  claim if succeeds { has_distinct_names(result.buildings) }
+
   var reader = csv.named_reader(text, ',')
   reader.rename_columns(name => name.trim().lower_ascii())
   check_columns(reader.names)
@@ -93,11 +95,11 @@ fn read_rows(text: Str) -> Block {
   var block = Block {}, names = Set<Text>()
   while reader.next() {
     invariant has_distinct_names(block.buildings)
-    invariant every building in block.buildings { names.has(unicode.name_key(building.name)) }
+    invariant every building in block.buildings { names.has(printed_key(building.name)) }
 
     row = reader.decode<Row>(options)
     if row.mistake() is some(mistake) { fail BadList { reason: "line {reader.line}: {mistake}" } }
-    if not names.add(unicode.name_key(row.name)) {
+    if not names.add(printed_key(row.name)) {
       fail BadList { reason: "line {reader.line}: {row.name} is listed twice" }
     }
 
@@ -106,6 +108,13 @@ fn read_rows(text: Str) -> Block {
   }
 
   block
+}
+
+// Names are compared as the account prints them. It leaves out the invisible direction marks that
+// often come with Arabic text, so two names that differ only by those would look the same there.
+fn printed_key(name: Str) -> Text {
+  cells: List<Text> = [name]
+  unicode.name_key(unicode.trim(unicode.format_table([cells], [])))
 }
 
 // An unknown column is refused, since a misspelled "priority" would send a clinic to the back.
@@ -124,7 +133,7 @@ fn check_columns(names: [Text]) {
 }
 
 fn Row.mistake(self) -> Text? {
-  if unicode.trim(@name).is_empty() { return "the name is blank" }
+  if printed_key(@name).is_empty() { return "the name is blank" }
   if @name.chars.any(c => c < ' ') { return "the name has a control character" }
   if @surge < @amps { return "surge is less than amps" }
   if @reality().surge < @reality().amps { return "real_surge is less than the running load" }

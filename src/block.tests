@@ -45,6 +45,12 @@ test "refuses a bad row, and names its line" {
     .contains("line 2")
 }
 
+test "refuses names that the account would print alike, or not at all" {
+  mark = each("\u{200e}", "\u{200f}", "\u{61c}")
+  expect row_refusal("عيادة,A,5,9\nعيادة{mark},B,5,9") == "line 3: عيادة{mark} is listed twice"
+  expect row_refusal("{mark},A,5,9") == "line 2: the name is blank"
+}
+
 test "a damaged list is read or refused, and never crashes" (position: u8, byte: Ascii?) {
   var bytes = copy "name,phase,amps,surge,kind,priority\n\"X, Y\",A,5,9,shop,low\nZ,c,1,1,,\n".bytes
   at = Int(position) % bytes.size
