@@ -12,6 +12,8 @@
   as no.
 - **Should there be a margin for surges above their estimates?** None is added, so the operator
   should leave one in `--limit`.
+- **Does rule 6 outrank the three attempts?** Taken as no. A building that's opened again on its
+  third attempt stays off even if room is found later, and the account says what it drew.
 
 ## Rules that must always hold
 1. A switch closes only if the predicted load, surges included, fits its phase's limit.

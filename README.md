@@ -45,24 +45,50 @@ A CSV file with a row for each building. The first four columns are required.
 
 ## What's proved, and what isn't
 
-Proved:
-- The board lets a switch close exactly when, with the surge that it's given, every phase fits its
-  limit and the allowed imbalance. That holds whichever of the unsettled buildings are drawing.
-- An order to close is sent only when the dispatcher reports that building as cleared to close.
-- A switch that doesn't answer counts in full, and balances nothing. Its count only falls once it's
-  found open, or is found closed and its meter settles.
-- A building that keeps to its prediction is never chosen to be opened again.
-- An estimate is never below the building's own recorded peak. Nor is it a smaller share of the
-  listed surge than the worst that's recorded for its kind.
-- The account's three lists hold every building exactly once, and a switch whose position isn't
-  known is listed neither as having power nor as left off.
+The numbers are those of the rules in NOTES.md.
 
-Checked on every run: a building is said to have no room only if its surge doesn't fit at the end.
+**Closing a switch (1, 2).** It's proved that a building is cleared to close only if, with its
+latest estimate, every phase fits its limit and the allowed imbalance, whichever of the unsettled
+buildings are drawing. The limits then keep holding for as long as no meter reads above what was set
+aside. An order to close is sent only to a building that's reported as cleared. None is cleared
+after a stop, while an unexpected surge has yet to settle, or more than three times.
 
-Only tested: reading the list; the order of starts; passing estimates, answers and readings between
-the switches, the dispatcher and the board; telling when a meter has settled; Ctrl-C; the printed
-text; and the simulation. The tests include generated blocks, a link that loses and delays calls,
-and 3,000 buildings.
+**Answers and readings (3, 5).** It's proved that a switch is taken as open or closed only if that
+was its last answer, and that a call that times out is taken as no answer. Such a switch counts in
+full, and balances nothing. Its count only falls once it's found open, or is found closed and its
+meter settles. A meter settles only after three equal readings in a row, and the building then
+counts for exactly that reading. Each order has a higher serial than the one before. That switches
+ignore an older order is only tested, as is that a silent one is asked again and that a steady meter
+does settle.
+
+**Opening a building again.** It's proved that an order to open is sent only to a building that drew
+more than was predicted, and only if the supply was outside its limits when its start ended.
+
+**Room (6).** It's proved that after each decision, unless the run was stopped, either something is
+still under way or no waiting building fits. The account blames a lack of room only if there's none.
+A building that has used its three attempts is no longer waiting, so this doesn't cover it.
+
+**Estimates (7).** It's proved that every peak a meter shows reaches the dispatcher, and that the
+building's estimate never again falls below it. When a start ends, its peak is recorded for its
+kind, scaled down if the building is bigger than listed. No estimate is a smaller share of the
+listed surge than the worst that's recorded for its kind.
+
+**The account (4, 5).** It's proved that the list's names are all different, and that each has
+exactly one row. A building whose switch's position isn't known is listed neither as having power
+nor as left off. Every row goes into the table under its heading, and that text is written to
+standard output, or else the exit code is 3. Making it can't panic, short of a sum overflowing with
+trillions of buildings. The layout of the table, which a library does, and the wording and figures
+in each row's last column are only tested.
+
+**Between the tasks.** The proofs cover one building's task, and one call of the dispatcher, at a
+time. It's only tested that tasks are woken when their turn comes, that the run ends once nothing is
+under way and no sooner, that Ctrl-C reaches the dispatcher, and that the account is made from the
+dispatcher as the run left it.
+
+Also only tested: the rest of reading the list; the order of starts; the progress lines and the
+totals below the account; the other exit codes; and the simulation. The tests include generated
+blocks, true and wrong, 3,000 buildings, and a link that loses, delays and strands calls while
+buildings are opened again and the run is stopped.
 
 The limits are kept for *predicted* loads. A building that surges above its estimate can still take
 the generator past them, and the account then ends with a warning.
