@@ -52,7 +52,9 @@ spec fn is_true(news: News) -> Bool {
     :found_open => last Switches.send returned :ok(:open)
     :found_closed => last Switches.send returned :ok(:closed)
     :peaked(amps) => last Switches.read_meter returned :ok(reading) and reading.peak == amps
-    :settled(amps) => last Switches.read_meter returned :ok(reading) and reading.amps == amps
+    :settled(amps) => last Switches.read_meter returned :ok(reading)
+      and reading.amps == amps
+      and last Link.watch_meter returned :settled(amps)
     :no_answer | :never_settled => true  // These leave the building counted in full.
   }
 }
@@ -71,6 +73,7 @@ fn attend(id: Size, pace: Pace) {
   // Serials rise, so an order that was held up can't undo what a later one found.
   claim before Switches.send(_, _, serial) { serial == Switches.send.calls.size + 1 }
   claim before Switches.read_meter(target) { target == id }
+  claim never uses Switches.read_meter except [Link.watch_meter]
 
   // The dispatcher hears only what this building's switch and meter last said.
   claim before Desk.hear(target, news) { target == id and is_true(news) }
