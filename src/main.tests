@@ -73,6 +73,22 @@ test "a surge that nobody could have predicted is owned up to" with scenarios {
   })
 }
 
+test "homes that run heavier than listed are still expected to surge in full" with scenarios {
+  var rows = ""
+  for id in 0..8 { rows += "Home {id},A,10,30,15,30,\n" }
+  with_block(rows, () => {
+    expect run_command("block.csv --limit 115 --imbalance 115").stdout.ends_with("""
+      Left off (2)
+        Home 6  A  with its 30 A surge, phase A could reach 120 A (limit 115)
+        Home 7  A  with its 30 A surge, phase A could reach 120 A (limit 115)
+
+      Load now: 90 A on A, 0 A on B, 0 A on C
+      Simulated peaks: 105 A on A, 0 A on B, 0 A on C; widest gap 105 A
+
+      """)
+  })
+}
+
 test "a building that's far bigger than listed is opened again, and the rest go on" with scenarios {
   with_block("Garage,A,10,40,80,90,\nSaab,A,10,25,,,\n", () => {
     result = run_command(usual)
