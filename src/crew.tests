@@ -137,6 +137,25 @@ test "any block that surges no more than listed is restored safely, as far as th
   }
 }
 
+type Share = Int where 0 <= it <= 100
+
+test "a block that surges no more than listed is safe, whatever its buildings settle at" (
+  samples: List<(Sample, Share)>,
+  per_phase: Tens,
+  imbalance: Tens,
+) {
+  var listed = block_of(samples.map(((sample, _)) => sample))
+  for id, (_, share) in samples {
+    edit reality = listed.realities[id]
+    reality.amps = reality.surge * share / 100
+  }
+
+  limits = Limits { per_phase: 40 * per_phase, imbalance: 20 * imbalance }
+  done = run_block(listed, limits)
+  expect done.strain.is_within(limits)
+  for id, reality in listed.realities { expect done.outcome.estimate(id) >= reality.surge }
+}
+
 fn enlarged(reality: Reality, times: Tens) -> Reality {
   Reality { ..reality, amps: reality.amps * times, surge: reality.surge * times }
 }

@@ -38,10 +38,12 @@ pub spec fn Surges.remembers(self, before: Surges) -> Bool {
     and every kind: Text { @worst_seen(kind) >= before.worst_seen(kind) }
 }
 
-// The kind's worst start is at least as bad as this one, once that's scaled to the listed size.
+// The kind's worst start is at least as bad as this one. Only what it drew beyond its listed surge
+// can be put down to a building that's bigger than listed.
 pub spec fn Surges.allows_for(self, building: Building, peak: Amps, steady: Amps) -> Bool {
-  building.surge * @worst_seen(building.kind) * max(steady, building.amps)
-    >= 100 * peak * building.amps
+  allowed = building.surge * @worst_seen(building.kind)
+  allowed >= 100 * min(peak, building.surge)
+    and allowed * max(steady, building.amps) >= 100 * peak * building.amps
 }
 
 pub fn Surges.estimate(self, building: Building) -> Int {
@@ -70,6 +72,11 @@ pub fn Surges.learn(edit self, building: Building, peak: Amps, steady: Amps) {
   claim @remembers(old self) and @allows_for(building, peak, steady)
   claim if steady <= building.amps {
     building.surge * @lesson(building.kind).worst_seen >= peak * 100
+  }
+
+  // A start that reached its listed surge is no reason to expect less of anyone.
+  claim if peak >= building.surge {
+    @percent(building.kind) >= max(100, (old self).percent(building.kind))
   }
 
   claim @percent(building.kind) >= (old self).percent(building.kind) - 5
