@@ -35,7 +35,7 @@
 - A start whose peak is 0 A, or whose meter never answered, leaves its kind's estimates as they
   were. If it was the first of its kind, the next one starts without the rest too.
 - A building that settles above its listed `amps` has its peak scaled down to that size before it
-  revises its kind.
+  revises its kind, but never to below its listed surge. A peak within that surge isn't scaled.
 - Nothing closes while a building that surged above its prediction has yet to settle.
 - A meter has settled when three readings in a row are equal, with none missed between them. After
   20 tries without that, the building keeps its power, stays counted at its surge, and balances

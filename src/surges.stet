@@ -94,8 +94,9 @@ pub fn Surges.learn(edit self, building: Building, peak: Amps, steady: Amps) {
 }
 
 // A building that settles above its listing is bigger than listed, which says nothing about the
-// others of its kind. So its peak is first scaled down to its listed size.
+// others of its kind. So its peak is scaled down to its listed size, but no further than its listed
+// surge, or a hard start would pass for a gentle one.
 fn percent_seen(building: Building, peak: Amps, steady: Amps) -> Percent {
   scaled = if steady > building.amps { (peak * building.amps).ceil_div(steady) } else { peak }
-  (scaled * 100).ceil_div(building.surge)
+  (max(scaled, min(peak, building.surge)) * 100).ceil_div(building.surge)
 }
