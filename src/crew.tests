@@ -44,6 +44,13 @@ test "a revised estimate keeps the generator within its limit" {
   expect done.strain.peaks == Loads { a: 80 }
 }
 
+test "a wrong guess is made only once, even if the first switch's answer is lost" {
+  limits = Limits { per_phase: 80, imbalance: 80 }
+  done = run("x,A,10,35,homes,60,lost_reply\ny,A,10,35,homes,60,", limits)
+  expect done.stages() == [:on, :on]
+  expect done.strain.peaks == Loads { a: 70 }
+}
+
 // The stages of a faulty building, and of one that only fits if the first isn't counted as 60 A.
 fn after_fault(fault: Str) -> List<Stage> {
   run("x,A,10,60,x,,{fault}\ny,A,10,50,y,,", roomy).stages()
