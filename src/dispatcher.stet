@@ -57,7 +57,9 @@ pub spec fn Dispatcher.overlooks_nobody(self) -> Bool {
   @was_stopped or not @is_finished() or every id in 0..@buildings.size { not @could_start(id) }
 }
 
-// The board has set aside this building's current estimate, and is within its limits.
+// The board has set aside this building's current estimate, and is within its limits. Nothing
+// that's under way could be about to show that estimate wrong, by a first start or an unexpected
+// surge.
 spec fn Dispatcher.is_cleared(self, id: Size) -> Bool {
   circuit = @board.circuits[id]
   not @was_stopped
@@ -65,6 +67,15 @@ spec fn Dispatcher.is_cleared(self, id: Size) -> Bool {
     and circuit.most() == @estimate(id)
     and board.are_within(@board.circuits, @board.limits)
     and not @has_unexpected_surge()
+    and not @repeats_a_guess(id)
+}
+
+// No meter has shown how this building's kind starts, and another of that kind is under way.
+spec fn Dispatcher.repeats_a_guess(self, id: Size) -> Bool {
+  kind = @buildings[id].kind
+  not @surges.has_measured(kind) and any other in 0..@buildings.size {
+    other != id and @buildings[other].kind == kind and @board.circuits[other].stage.is_busy
+  }
 }
 
 spec fn Dispatcher.has_unexpected_surge(self) -> Bool {
@@ -278,6 +289,7 @@ fn Dispatcher.close_any_on(edit self, phase: Phase) -> Start? {
 
 fn Dispatcher.try_close(edit self, id: Size) -> Start? {
   proved require not @was_stopped and not @has_unexpected_surge()
+  proved require id < @buildings.size and not @repeats_a_guess(id)
   claim @has_only_cleared(old self)
   claim (result is none) == not (old self).could_start(id)
   claim if result is none { identical(self, old self) } else { not @is_finished() }
