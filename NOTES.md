@@ -29,7 +29,8 @@
 - Each phase starts its buildings by priority, then largest listed surge, then the list's order.
 - A building that has to wait holds up those behind it on its phase, unless it can never fit. They
   go ahead only when nothing is starting and no phase's next building fits.
-- The first building of a kind starts without the rest of its kind. Blank kinds are one kind.
+- The first building of a kind starts without the rest of its kind. If its switch is silent, they
+  wait until the checks on it are over. Blank kinds are one kind.
 - A kind's estimates rise at once to its worst start, as a percentage of the listed surge. They fall
   by at most 5 points for each start, and never below the worst one.
 - A start whose peak is 0 A, or whose meter never answered, leaves its kind's estimates as they

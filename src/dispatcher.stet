@@ -336,6 +336,6 @@ fn Dispatcher.could_fit_later(self, lasting: Loads, id: Size) -> Bool {
 fn Dispatcher.awaits_first_of_kind(self, id: Size) -> Bool {
   kind = @buildings[id].kind
   not @surges.has_measured(kind) and @queue.any(other => {
-    @board.circuits[other].stage is :closing | :starting and @buildings[other].kind == kind
+    @board.circuits[other].stage.is_busy and @buildings[other].kind == kind
   })
 }

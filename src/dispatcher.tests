@@ -85,10 +85,11 @@ test "the first of a kind starts alone, and the rest go by what it drew" {
   expect dispatcher.settle(0, 30, 10) == "y 30, z 30"
 }
 
-test "a silent first of its kind doesn't keep the rest waiting" {
+test "a silent first of its kind keeps the rest waiting only while it's being checked" {
   buildings = [homes("x", :a), homes("y", :b)]
   var dispatcher = Dispatcher.new(buildings, Limits { per_phase: 100, imbalance: 100 })
   _ = dispatcher.begin()
+  expect closed(dispatcher.hear(0, :no_answer)) == ""
   expect closed(dispatcher.hear(0, :no_answer)) == "y 20"
 }
 
