@@ -51,6 +51,12 @@ test "a wrong guess is made only once, even if the first switch's answer is lost
   expect done.strain.peaks == Loads { a: 70 }
 }
 
+test "an invisible direction mark doesn't make a building a kind of its own" {
+  limits = Limits { per_phase: 80, imbalance: 80 }
+  done = run("x,A,10,35,منازل,60,\ny,A,10,35,منازل\u{200f},60,", limits)
+  expect done.strain.peaks == Loads { a: 70 }
+}
+
 // The stages of a faulty building, and of one that only fits if the first isn't counted as 60 A.
 fn after_fault(fault: Str) -> List<Stage> {
   run("x,A,10,60,x,,{fault}\ny,A,10,50,y,,", roomy).stages()
