@@ -51,6 +51,26 @@ test "refuses names that the account would print alike, or not at all" {
   expect row_refusal("{mark},A,5,9") == "line 2: the name is blank"
 }
 
+// Every direction mark, embedding, override and isolate, and some other characters that don't show.
+const invisible = "\u{61c}\u{200e}\u{200f}\u{202a}\u{202b}\u{202c}\u{202d}\u{202e}"
+  + "\u{2066}\u{2067}\u{2068}\u{2069}\u{ad}\u{200b}\u{200c}\u{200d}\u{2060}\u{feff}"
+
+fn kind_of(cell: Str) -> Text {
+  parse("name,phase,amps,surge,kind\nX,A,5,9,\"{cell.replace("\"", "\"\"")}\"").buildings[0].kind
+}
+
+test "cells that look alike in the list are the same name, and the same kind" {
+  mark = each(invisible.char_list())
+  cell = each("{mark}منازل", "منا{mark}زل", "منازل {mark}")
+  expect kind_of(cell) == "منازل" and kind_of("{mark}") == ""
+  expect row_refusal("منازل,A,5,9\n{cell},B,5,9") == "line 3: {cell} is listed twice"
+  expect row_refusal("{mark},A,5,9") == "line 2: the name is blank"
+}
+
+test "no kind can add a line to the progress, or change how the terminal shows it" (cell: Text) {
+  expect not kind_of(cell).chars.any(c => c.is_unsafe_to_print())
+}
+
 test "a damaged list is read or refused, and never crashes" (position: u8, byte: Ascii?) {
   var bytes = copy "name,phase,amps,surge,kind,priority\n\"X, Y\",A,5,9,shop,low\nZ,c,1,1,,\n".bytes
   at = Int(position) % bytes.size
