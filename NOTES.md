@@ -48,6 +48,8 @@
   is opened again. It then waits for room for what it really drew.
 - A switch is told to close at most three times.
 - Currents are whole amps, up to 1,000,000. `--speed` goes up to 1,000.
-- A list with an unknown column, a repeated name (whatever its case or its invisible direction
-  marks) or a surge below its `amps` is refused before any switch moves.
+- Names and kinds are compared without regard to case, or to invisible characters such as direction
+  marks.
+- A list with an unknown column, a repeated name or a surge below its `amps` is refused before any
+  switch moves.
 - SIGTERM and SIGHUP act as Ctrl-C does, and the program then ends by that signal.

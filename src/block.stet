@@ -95,11 +95,11 @@ fn read_rows(text: Str) -> Block {
   var block = Block {}, names = Set<Text>()
   while reader.next() {
     invariant has_distinct_names(block.buildings)
-    invariant every building in block.buildings { names.has(printed_key(building.name)) }
+    invariant every building in block.buildings { names.has(visible_key(building.name)) }
 
     row = reader.decode<Row>(options)
     if row.mistake() is some(mistake) { fail BadList { reason: "line {reader.line}: {mistake}" } }
-    if not names.add(printed_key(row.name)) {
+    if not names.add(visible_key(row.name)) {
       fail BadList { reason: "line {reader.line}: {row.name} is listed twice" }
     }
 
@@ -110,11 +110,11 @@ fn read_rows(text: Str) -> Block {
   block
 }
 
-// Names are compared as the account prints them. It leaves out the invisible direction marks that
-// often come with Arabic text, so two names that differ only by those would look the same there.
-fn printed_key(name: Str) -> Text {
-  cells: List<Text> = [name]
-  unicode.name_key(unicode.trim(unicode.format_table([cells], [])))
+// Names and kinds are compared by what the operator can see of them. Arabic text often comes with
+// invisible direction marks, so two cells that look the same may differ by those.
+fn visible_key(cell: Str) -> Text {
+  shown = cell.chars.filter(c => not unicode.is_default_ignorable(c) and not c.is_unsafe_to_print())
+  unicode.name_key(Text.from_chars(shown))
 }
 
 // An unknown column is refused, since a misspelled "priority" would send a clinic to the back.
@@ -133,7 +133,7 @@ fn check_columns(names: [Text]) {
 }
 
 fn Row.mistake(self) -> Text? {
-  if printed_key(@name).is_empty() { return "the name is blank" }
+  if visible_key(@name).is_empty() { return "the name is blank" }
   if @name.chars.any(c => c < ' ') { return "the name has a control character" }
   if @surge < @amps { return "surge is less than amps" }
   if @reality().surge < @reality().amps { return "real_surge is less than the running load" }
@@ -146,7 +146,7 @@ fn Row.building(self) -> Building {
     phase: @phase,
     amps: @amps,
     surge: @surge,
-    kind: unicode.name_key(@kind else ""),
+    kind: visible_key(@kind else ""),
     priority: @priority else :normal,
   }
 }
