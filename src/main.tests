@@ -105,6 +105,21 @@ test "a building that's far bigger than listed is opened again, and the rest go 
   })
 }
 
+test "a building isn't opened again for a surge on another phase" with scenarios {
+  list = """
+    name,phase,amps,surge,kind,real_amps,real_surge
+    Clinic,A,10,20,clinic,30,30
+    Pumps,B,10,20,pumps,50,75
+    School,C,30,40,school,,
+    """
+  with_list(list, () => {
+    result = run_command(usual)
+    expect not result.stderr.contains("is being opened")
+    expect result.stdout.ends_with("widest gap 45 A\n")
+    expect result.exit_code == 0
+  })
+}
+
 test "Ctrl-C closes nothing more, sees out what's under way and prints the account" with scenarios {
   with_block("Saab,A,10,50,,,lost_reply\nKhoury,A,10,40,,,\n", () => {
     process = start_command(usual)
