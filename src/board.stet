@@ -29,12 +29,15 @@ pub spec fn least_on(circuits: [Circuit], phase: Phase) -> Int {
   circuits.sum(each => if each.phase == phase { each.least() } else { 0 })
 }
 
-pub spec fn are_within(circuits: [Circuit], limits: Limits) -> Bool {
-  every phase: Phase {
-    most_on(circuits, phase) <= limits.per_phase and every other: Phase {
-      other == phase or most_on(circuits, phase) - least_on(circuits, other) <= limits.imbalance
-    }
+// The phase can't be over its limit, or too far ahead of another.
+pub spec fn is_within(circuits: [Circuit], limits: Limits, phase: Phase) -> Bool {
+  most_on(circuits, phase) <= limits.per_phase and every other: Phase {
+    other == phase or most_on(circuits, phase) - least_on(circuits, other) <= limits.imbalance
   }
+}
+
+pub spec fn are_within(circuits: [Circuit], limits: Limits) -> Bool {
+  every phase: Phase { is_within(circuits, limits, phase) }
 }
 
 // Whether there's room on a phase for one more surge.
@@ -120,7 +123,9 @@ pub fn Board.shed_if_overdrawn(edit self, id: Size) {
 
   // A building that keeps to its prediction never loses its power, and nor does anyone else.
   claim if (old @circuits[id]).most() <= old @circuits[id].predicted { @circuits == old @circuits }
-  claim if are_within(old @circuits, @limits) { @circuits == old @circuits }
+
+  // Nobody loses power where that can't help: less load only relieves the phase that it's on.
+  claim if is_within(old @circuits, @limits, old @circuits[id].phase) { @circuits == old @circuits }
 
   // One that doesn't keep to it is opened whenever the board is outside its limits.
   claim if (old @circuits[id]).most() > old @circuits[id].predicted {
