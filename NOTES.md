@@ -44,8 +44,8 @@
 - A silent switch is checked up to four times. If it never answers, it's counted for the rest of the
   run, and listed as unknown.
 - A switch ignores an order that's older than one it has seen, so a check can't be overtaken.
-- A building that ends up drawing more than was predicted, while the supply is outside its limits,
-  is opened again. It then waits for room for what it really drew.
+- A building that ends up drawing more than was predicted is opened again if its own phase could be
+  over the limit or too far ahead. It then waits for room for what it really drew.
 - A switch is told to close at most three times.
 - Currents are whole amps, up to 1,000,000. `--speed` goes up to 1,000.
 - Names and kinds are compared without regard to case, or to invisible characters such as direction

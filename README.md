@@ -62,7 +62,8 @@ ignore an older order is only tested, as is that a silent one is asked again and
 does settle.
 
 **Opening a building again.** It's proved that an order to open is sent only to a building that drew
-more than was predicted, and only if the supply was outside its limits when its start ended.
+more than was predicted, and only if its own phase, as counted when its start ended, was over the
+limit or too far ahead.
 
 **Room (6).** It's proved that after each decision, unless the run was stopped, either something is
 still under way or no waiting building fits. The account blames a lack of room only if there's none.

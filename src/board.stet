@@ -127,9 +127,9 @@ pub fn Board.shed_if_overdrawn(edit self, id: Size) {
   // Nobody loses power where that can't help: less load only relieves the phase that it's on.
   claim if is_within(old @circuits, @limits, old @circuits[id].phase) { @circuits == old @circuits }
 
-  // One that doesn't keep to it is opened whenever the board is outside its limits.
+  // One that draws more than predicted is opened whenever its phase is outside the limits.
   claim if (old @circuits[id]).most() > old @circuits[id].predicted {
-    @circuits[id].stage is :opening or are_within(@circuits, @limits)
+    @circuits[id].stage is :opening or is_within(@circuits, @limits, @circuits[id].phase)
   }
 
   claim @circuits.size == old @circuits.size and @limits == old @limits
@@ -141,7 +141,8 @@ pub fn Board.shed_if_overdrawn(edit self, id: Size) {
     or @circuits[id] == Circuit { ..old @circuits[id], stage: :opening }
   claim @circuits[id].stage is not :closing
 
-  if @circuits[id].most() > @circuits[id].predicted and @limits.breach(@forecast()) is not none {
+  started = @circuits[id]
+  if started.most() > started.predicted and @limits.is_too_heavy(@forecast(), started.phase) {
     @circuits[id].stage = :opening
   }
 }

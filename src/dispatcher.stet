@@ -129,7 +129,8 @@ pub fn Dispatcher.hear(edit self, id: Size, news: News) -> List<Event> {
       and @board.circuits[id] == Circuit { ..heard, stage: :opening })
 
   claim if news is :settled(_) | :never_settled and heard.most() > heard.predicted {
-    @board.circuits[id].stage is :opening or board.are_within(@board.circuits, @board.limits)
+    @board.circuits[id].stage is :opening
+      or board.is_within(@board.circuits, @board.limits, @buildings[id].phase)
   }
 
   // The generator stays within its limits for as long as no meter reads above what was set aside.

@@ -87,6 +87,13 @@ pub fn Limits.breach(self, forecast: Forecast) -> Breach? {
   widest
 }
 
+// Whether this phase could be over its limit, or too far ahead of another.
+pub fn Limits.is_too_heavy(self, forecast: Forecast, phase: Phase) -> Bool {
+  load = forecast.most.on(phase)
+  load > @per_phase
+    or Phase.all.any(other => other != phase and load - forecast.least.on(other) > @imbalance)
+}
+
 // Wherever the real loads fall in a forecast that passed, they can't hurt the generator.
 pub proof fn no_real_load_hurts(limits: Limits, forecast: Forecast, real: Loads) {
   require limits.breach(forecast) is none
