@@ -68,11 +68,15 @@ pub fn Surges.record_peak(edit self, name: Str, peak: Amps) {
 }
 
 pub fn Surges.learn(edit self, building: Building, peak: Amps, steady: Amps) {
-  claim @own_peak(building.name) >= peak
+  claim @own_peak(building.name) == max(peak, (old self).own_peak(building.name))
   claim @remembers(old self) and @allows_for(building, peak, steady)
   claim if steady <= building.amps {
     building.surge * @lesson(building.kind).worst_seen >= peak * 100
   }
+
+  // No start is taken for harder than it was, which would leave others off for nothing.
+  claim @worst_seen(building.kind) == (old self).worst_seen(building.kind)
+    or building.surge * (@worst_seen(building.kind) - 1) < peak * 100
 
   // A start that reached its listed surge is no reason to expect less of anyone.
   claim if peak >= building.surge {
