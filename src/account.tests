@@ -15,3 +15,18 @@ test "a building that was overlooked is owned up to, and the rest of the account
 
     """
 }
+
+test "a building that's opened again on its last attempt stays off, with what it drew" {
+  buildings = [
+    Building { name: "Saab", phase: :a, amps: 5, surge: 30, kind: "homes" },
+    Building { name: "Cafe", phase: :a, amps: 5, surge: 10, kind: "shop" },
+  ]
+
+  var run = Dispatcher.new(buildings, Limits { per_phase: 50, imbalance: 50 })
+  _ = run.begin() + run.hear(1, :found_open) + run.hear(1, :found_open)
+  _ = run.hear(1, :found_closed) + run.hear(1, :settled(25)) + run.hear(1, :found_open)
+  _ = run.hear(0, :found_closed) + run.hear(0, :settled(5))
+  expect of(run).left_off == [
+    Row { name: "Cafe", phase: :a, detail: "drew 25 A on its last attempt, with 10 A set aside" },
+  ]
+}
