@@ -1,13 +1,31 @@
 # Notes
 
 ## Open questions
+- **May an estimate fall below the listed surge?** Taken as yes, after gentle starts of its kind. So
+  a list on which nothing surges above its figure can still overload the generator: after one empty
+  home, two 50 A surges are taken as 48 A each, and a 100 A phase reaches 101 A. A floor at the
+  listed surge would stop that, and leave more buildings off.
+- **Should a building that's bigger than listed raise its kind's estimates?** Taken as no. If a
+  whole kind is listed at 10 A and 30 A but draws 15 A and 45 A, the estimate stays at 30 A, and
+  each group can overload the generator. Otherwise one mislisted garage could keep all of its kind
+  off.
+- **Should one start be enough to rule out its whole kind?** Taken as yes. A kiosk that's listed at
+  2 A and surges to 12 A makes a 30 A surge of its kind count as 180 A, and the account gives that
+  as the building's surge. A building whose meter never settles isn't scaled down, so it can do the
+  same. The alternative is to cap what one start can add.
+- **Should opening a building wait until the other phases have settled?** Taken as no. If all three
+  phases start buildings that draw 70 A and were listed at 20 A, with 60 A of imbalance allowed, the
+  first to settle is opened, which unbalances the rest, and all end up off. Waiting would keep them
+  on, but would leave a real imbalance in place for longer.
 - **Does a surge count toward the imbalance?** Taken as yes. So a building whose surge is more than
   the allowed imbalance can only start once both other phases are well ahead of its own.
 - **Can a switch that doesn't answer balance the other phases?** Taken as no. It counts in full on
   its own phase, but it may be open, so no other phase may lean on it. The same goes for a building
   that's still starting.
 - **What is a silent switch's "full load"?** Taken as the surge that was predicted when it was told
-  to close, since that order may land at any moment.
+  to close, since that order may land at any moment. It isn't raised if its kind's estimates rise
+  later, and nor is that of a building with no meter. Raising them would be safer, but could leave
+  the supply counted as outside its limits, with nothing more able to close.
 - **May a switch close while the supply is already outside its limits, if that might help?** Taken
   as no.
 - **Should there be a margin for surges above their estimates?** None is added, so the operator

@@ -51,7 +51,8 @@ The numbers are those of the rules in NOTES.md.
 latest estimate, every phase fits its limit and the allowed imbalance, whichever of the unsettled
 buildings are drawing. The limits then keep holding for as long as no meter reads above what was set
 aside. An order to close is sent only to a building that's reported as cleared. None is cleared
-after a stop, while an unexpected surge has yet to settle, or more than three times.
+after a stop, while an unexpected surge has yet to settle, or more than three times. Until a kind
+has been measured, none is cleared while another of that kind is under way.
 
 **Answers and readings (3, 5).** It's proved that a switch is taken as open or closed only if that
 was its last answer, and that a call that times out is taken as no answer. Such a switch counts in
@@ -71,25 +72,30 @@ A building that has used its three attempts is no longer waiting, so this doesn'
 
 **Estimates (7).** It's proved that every peak a meter shows reaches the dispatcher, and that the
 building's estimate never again falls below it. When a start ends, its peak is recorded for its
-kind, scaled down if the building is bigger than listed. No estimate is a smaller share of the
-listed surge than the worst that's recorded for its kind.
+kind. It's scaled down if the building is bigger than listed, but never to below its listed surge.
+No estimate is a smaller share of the listed surge than the worst that's recorded for its kind. That
+estimates rise no further than the meters call for is partly proved, and otherwise tested. When a
+kind counts as measured is only tested.
 
 **The account (4, 5).** It's proved that the list's names are all different, and that each has
 exactly one row. A building whose switch's position isn't known is listed neither as having power
 nor as left off. Every row goes into the table under its heading, and that text is written to
-standard output, or else the exit code is 3. Making it can't panic, short of a sum overflowing with
-trillions of buildings. The layout of the table, which a library does, and the wording and figures
-in each row's last column are only tested.
+standard output, or else the exit code is 3 (after a signal, the program ends by that signal
+instead). Making it can't panic, short of a sum overflowing with trillions of buildings. The layout
+of the table, which a library does, and the wording and figures in each row's last column are only
+tested.
 
 **Between the tasks.** The proofs cover one building's task, and one call of the dispatcher, at a
 time. It's only tested that tasks are woken when their turn comes, that the run ends once nothing is
 under way and no sooner, that Ctrl-C reaches the dispatcher, and that the account is made from the
 dispatcher as the run left it.
 
-Also only tested: the rest of reading the list; the order of starts; the progress lines and the
-totals below the account; the other exit codes; and the simulation. The tests include generated
-blocks, true and wrong, 3,000 buildings, and a link that loses, delays and strands calls while
-buildings are opened again and the run is stopped.
+Also only tested: the rest of reading the list and the options, including which cells count as the
+same name or kind; the order of starts; the progress lines and the totals below the account; the
+other exit codes; and the simulation. The tests include generated blocks, true and wrong, 3,000
+buildings, and a link that loses, delays and strands calls while buildings are opened again and the
+run is stopped.
 
 The limits are kept for *predicted* loads. A building that surges above its estimate can still take
-the generator past them, and the account then ends with a warning.
+the generator past them, and the account then ends with a warning. Gentle starts lower a kind's
+estimates, so that can happen even if nothing surges above what's listed.
