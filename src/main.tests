@@ -10,6 +10,15 @@ fn with_list(list: Str, scene: fn()) {
 
 fn with_block(rows: Str, scene: fn()) { with_list(header + rows, scene) }
 
+// These rows have every column.
+fn expect_account(options: Str, rows: Str, exit_code: u8, printed: Str) {
+  with_list("name,phase,amps,surge,kind,priority,real_amps,real_surge,fault\n{rows}", () => {
+    result = run_command("block.csv {options} --speed 10")
+    expect result.stdout == printed
+    expect result.exit_code == exit_code
+  })
+}
+
 test "a block that fits is all reconnected" with scenarios {
   with_block("Saab,A,10,25,,,\nKhoury,B,12,20,11,20,\n", () => {
     result = run_command(usual)
@@ -87,6 +96,23 @@ test "homes that run heavier than listed are still expected to surge in full" wi
 
       """)
   })
+}
+
+test "homes that have all outgrown the list are expected to surge like the first" with scenarios {
+  var rows = ""
+  for id in 1..=5 { rows += "Home {id},A,10,30,homes,,15,45,\n" }
+  expect_account("--limit 110 --imbalance 110", rows, 0, """
+    Has power (5)
+      Home 1  A  draws 15 A
+      Home 2  A  draws 15 A
+      Home 3  A  draws 15 A
+      Home 4  A  draws 15 A
+      Home 5  A  draws 15 A
+
+    Load now: 75 A on A, 0 A on B, 0 A on C
+    Simulated peaks: 105 A on A, 0 A on B, 0 A on C; widest gap 105 A
+
+    """)
 }
 
 test "a building that's far bigger than listed is opened again, and the rest go on" with scenarios {
