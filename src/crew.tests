@@ -169,6 +169,24 @@ test "a block that surges no more than listed is safe, whatever its buildings se
   for id, reality in listed.realities { expect done.outcome.estimate(id) >= reality.surge }
 }
 
+type GrowthInTenths = Int where 10 <= it <= 20
+
+// Nothing can foresee the first start, so the limits have room for any one building.
+test "a kind that has outgrown the list by up to double is safe, whatever it settles at" (
+  samples: List<(Sample, Share)>,
+  growth: GrowthInTenths,
+  per_phase: Tens,
+) {
+  var listed = block_of(samples.map(((sample, _)) => Sample { ..sample, is_gentle: false }))
+  for id, (sample, share) in samples {
+    surge = listed.buildings[id].surge * growth / 10
+    listed.realities[id] = Reality { phase: sample.phase, amps: surge * share / 100, surge }
+  }
+
+  limits = Limits { per_phase: 100 + 40 * per_phase, imbalance: 140 }
+  expect run_block(listed, limits).strain.is_within(limits)
+}
+
 fn enlarged(reality: Reality, times: Tens) -> Reality {
   Reality { ..reality, amps: reality.amps * times, surge: reality.surge * times }
 }

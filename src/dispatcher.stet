@@ -143,6 +143,7 @@ pub fn Dispatcher.hear(edit self, id: Size, news: News) -> List<Event> {
   claim if news is :peaked(amps) | :settled(amps) { @surges.own_peak(@buildings[id].name) >= amps }
   claim if news is :settled(amps) { @surges.allows_for(@buildings[id], heard.peak, amps) }
   claim if news is :never_settled { @surges.allows_for(@buildings[id], heard.peak, 0) }
+  claim if news is :settled(_) | :never_settled { @surges.expects(@buildings[id], heard.peak) }
 
   @board.hear(id, news)
   if news is :peaked(amps) { @surges.record_peak(@buildings[id].name, amps) }

@@ -46,6 +46,11 @@ pub spec fn Surges.allows_for(self, building: Building, peak: Amps, steady: Amps
     and allowed * max(steady, building.amps) >= 100 * peak * building.amps
 }
 
+// The building's kind is expected to start at least as hard as this, up to double what's listed.
+pub spec fn Surges.expects(self, building: Building, peak: Amps) -> Bool {
+  building.surge * @percent(building.kind) >= 100 * min(peak, 2 * building.surge)
+}
+
 pub fn Surges.estimate(self, building: Building) -> Int {
   claim result >= building.amps and result >= @own_peak(building.name)
 
@@ -70,6 +75,7 @@ pub fn Surges.record_peak(edit self, name: Str, peak: Amps) {
 pub fn Surges.learn(edit self, building: Building, peak: Amps, steady: Amps) {
   claim @own_peak(building.name) == max(peak, (old self).own_peak(building.name))
   claim @remembers(old self) and @allows_for(building, peak, steady)
+  claim @expects(building, peak)
   claim if steady <= building.amps {
     building.surge * @lesson(building.kind).worst_seen >= peak * 100
   }
