@@ -5,10 +5,6 @@
   a list on which nothing surges above its figure can still overload the generator: after one empty
   home, two 50 A surges are taken as 48 A each, and a 100 A phase reaches 101 A. A floor at the
   listed surge would stop that, and leave more buildings off.
-- **Should a building that's bigger than listed raise its kind's estimates?** Taken as no. If a
-  whole kind is listed at 10 A and 30 A but draws 15 A and 45 A, the estimate stays at 30 A, and
-  each group can overload the generator. Otherwise one mislisted garage could keep all of its kind
-  off.
 - **Should one start be enough to rule out its whole kind?** Taken as yes. A kiosk that's listed at
   2 A and surges to 12 A makes a 30 A surge of its kind count as 180 A, and the account gives that
   as the building's surge. A building whose meter never settles isn't scaled down, so it can do the
@@ -53,8 +49,8 @@
   by at most 5 points for each start, and never below the worst one.
 - A start whose peak is 0 A, or whose meter never answered, leaves its kind's estimates as they
   were. If it was the first of its kind, the next one starts without the rest too.
-- A building that settles above its listed `amps` has its peak scaled down to that size before it
-  revises its kind, but never to below its listed surge. A peak within that surge isn't scaled.
+- When a start ends, its share is its peak as a percentage of its listed surge, rounded up. What it
+  settles at, or whether it settles, makes no difference.
 - Nothing closes while a building that surged above its prediction has yet to settle.
 - A meter has settled when three readings in a row are equal, with none missed between them. After
   20 tries without that, the building keeps its power, stays counted at its surge, and balances

@@ -141,9 +141,9 @@ pub fn Dispatcher.hear(edit self, id: Size, news: News) -> List<Event> {
 
   // Every reading reaches the building's own estimate at once, and its kind's when the start ends.
   claim if news is :peaked(amps) | :settled(amps) { @surges.own_peak(@buildings[id].name) >= amps }
-  claim if news is :settled(amps) { @surges.allows_for(@buildings[id], heard.peak, amps) }
-  claim if news is :never_settled { @surges.allows_for(@buildings[id], heard.peak, 0) }
-  claim if news is :settled(_) | :never_settled { @surges.expects(@buildings[id], heard.peak) }
+  claim if news is :settled(_) | :never_settled {
+    @surges.allows_for(@buildings[id], heard.peak) and @surges.expects(@buildings[id], heard.peak)
+  }
 
   @board.hear(id, news)
   if news is :peaked(amps) { @surges.record_peak(@buildings[id].name, amps) }
@@ -198,12 +198,11 @@ fn Dispatcher.change_of(self, id: Size) -> Event {
 
 fn Dispatcher.learn_from(edit self, id: Size) -> List<Event> {
   building = @buildings[id]
-  measured = @board.circuits[id]
-  if measured.peak == 0 { return [] }  // The meter showed nothing.
+  peak = @board.circuits[id].peak
+  if peak == 0 { return [] }  // The meter showed nothing.
 
   before = @surges.percent(building.kind)
-  steady = if measured.stage is :on { measured.steady } else { building.amps }
-  @surges.learn(building, measured.peak, steady)
+  @surges.learn(building, peak)
   after = @surges.percent(building.kind)
   if after == before { [] } else { [:revised(building.kind, after)] }
 }

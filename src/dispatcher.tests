@@ -85,6 +85,14 @@ test "the first of a kind starts alone, and the rest go by what it drew" {
   expect dispatcher.settle(0, 30, 10) == "y 30, z 30"
 }
 
+test "what a start settles at, or whether it settles, makes no difference to its kind" {
+  buildings = [homes("x", :a), homes("y", :b)]
+  var dispatcher = Dispatcher.new(buildings, Limits { per_phase: 100, imbalance: 100 })
+  _ = dispatcher.begin() + dispatcher.hear(0, :found_closed) + dispatcher.hear(0, :peaked(30))
+  ending = each(News.settled(0), News.settled(10), News.settled(30), News.never_settled)
+  expect closed(dispatcher.hear(0, ending)) == "y 30"
+}
+
 test "a silent first of its kind keeps the rest waiting only while it's being checked" {
   buildings = [homes("x", :a), homes("y", :b)]
   var dispatcher = Dispatcher.new(buildings, Limits { per_phase: 100, imbalance: 100 })

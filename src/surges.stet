@@ -38,12 +38,9 @@ pub spec fn Surges.remembers(self, before: Surges) -> Bool {
     and every kind: Text { @worst_seen(kind) >= before.worst_seen(kind) }
 }
 
-// The kind's worst start is at least as bad as this one. Only what it drew beyond its listed surge
-// can be put down to a building that's bigger than listed.
-pub spec fn Surges.allows_for(self, building: Building, peak: Amps, steady: Amps) -> Bool {
-  allowed = building.surge * @worst_seen(building.kind)
-  allowed >= 100 * min(peak, building.surge)
-    and allowed * max(steady, building.amps) >= 100 * peak * building.amps
+// The kind's worst start is at least as bad as this one.
+pub spec fn Surges.allows_for(self, building: Building, peak: Amps) -> Bool {
+  building.surge * @worst_seen(building.kind) >= 100 * peak
 }
 
 // The building's kind is expected to start at least as hard as this, up to double what's listed.
@@ -72,13 +69,9 @@ pub fn Surges.record_peak(edit self, name: Str, peak: Amps) {
   @peak_by_name[name] = max(@own_peak(name), peak)
 }
 
-pub fn Surges.learn(edit self, building: Building, peak: Amps, steady: Amps) {
+pub fn Surges.learn(edit self, building: Building, peak: Amps) {
   claim @own_peak(building.name) == max(peak, (old self).own_peak(building.name))
-  claim @remembers(old self) and @allows_for(building, peak, steady)
-  claim @expects(building, peak)
-  claim if steady <= building.amps {
-    building.surge * @lesson(building.kind).worst_seen >= peak * 100
-  }
+  claim @remembers(old self) and @allows_for(building, peak) and @expects(building, peak)
 
   // No start is taken for harder than it was, which would leave others off for nothing.
   claim @worst_seen(building.kind) == (old self).worst_seen(building.kind)
@@ -96,17 +89,12 @@ pub fn Surges.learn(edit self, building: Building, peak: Amps, steady: Amps) {
 
   @record_peak(building.name, peak)
   before = @lesson(building.kind)
-  worst_seen = max(before.worst_seen, percent_seen(building, peak, steady))
+  worst_seen = max(before.worst_seen, share_of(building, peak))
   @by_kind[building.kind] = Lesson {
     worst_seen,
     expected: max(worst_seen, before.expected - max_fall),
   }
 }
 
-// A building that settles above its listing is bigger than listed, which says nothing about the
-// others of its kind. So its peak is scaled down to its listed size, but no further than its listed
-// surge, or a hard start would pass for a gentle one.
-fn percent_seen(building: Building, peak: Amps, steady: Amps) -> Percent {
-  scaled = if steady > building.amps { (peak * building.amps).ceil_div(steady) } else { peak }
-  (max(scaled, min(peak, building.surge)) * 100).ceil_div(building.surge)
-}
+// What it settles at makes no difference, since all of its kind may have outgrown the list.
+fn share_of(building: Building, peak: Amps) -> Percent { (peak * 100).ceil_div(building.surge) }

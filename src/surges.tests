@@ -5,34 +5,27 @@ const shop = Building { name: "shop", phase: :c, amps: 20, surge: 50, kind: "sho
 test "a hard start raises the estimates of its own kind at once" {
   var surges = Surges.new()
   expect surges.estimate(large) == 50
-  surges.learn(small, 30, 10)
+  surges.learn(small, 30)
   expect surges.estimate(large) == 75
   expect surges.estimate(shop) == 50
 }
 
 test "gentle starts lower an estimate slowly, as far as the worst of them" {
   var surges = Surges.new()
-  surges.learn(small, 16, 10)
+  surges.learn(small, 16)
   expect surges.percent("homes") == 95
-  for _ in 0..20 { surges.learn(small, 10, 10) }
+  for _ in 0..20 { surges.learn(small, 10) }
   expect surges.estimate(large) == 40
 }
 
 test "an estimate never falls below the running load" {
   var surges = Surges.new()
-  for _ in 0..30 { surges.learn(small, 0, 0) }
+  for _ in 0..30 { surges.learn(small, 0) }
   expect surges.estimate(large) == 20
-}
-
-test "a building that's bigger than listed raises only its own estimate" {
-  var surges = Surges.new()
-  surges.learn(small, 100, 50)
-  expect surges.estimate(small) == 100
-  expect surges.estimate(large) == 50
 }
 
 test "no start is forgotten" (building: Building, peaks: List<Amps>) {
   var surges = Surges.new()
-  for peak in peaks { surges.learn(building, peak, building.amps) }
+  for peak in peaks { surges.learn(building, peak) }
   expect peaks.all(peak => surges.estimate(building) >= peak)
 }
