@@ -115,6 +115,24 @@ test "homes that have all outgrown the list are expected to surge like the first
     """)
 }
 
+test "an empty home doesn't make its neighbors' surges pass for smaller" with scenarios {
+  rows = """
+    Rizk,A,1,50,homes,high,1,2,
+    Saab,A,10,50,homes,,,,
+    Aoun,A,10,50,homes,,,,
+    """
+  expect_account("--limit 100 --imbalance 100", rows, 0, """
+    Has power (3)
+      Rizk  A  draws 1 A
+      Saab  A  draws 10 A
+      Aoun  A  draws 10 A
+
+    Load now: 21 A on A, 0 A on B, 0 A on C
+    Simulated peaks: 61 A on A, 0 A on B, 0 A on C; widest gap 61 A
+
+    """)
+}
+
 test "a building that's far bigger than listed is opened again, and the rest go on" with scenarios {
   with_block("Garage,A,10,40,80,90,\nSaab,A,10,25,,,\n", () => {
     result = run_command(usual)
