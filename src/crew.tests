@@ -169,6 +169,24 @@ test "a block that surges no more than listed is safe, whatever its buildings se
   for id, reality in listed.realities { expect done.outcome.estimate(id) >= reality.surge }
 }
 
+test "a block that keeps within its listed surges is safe, however each kind's starts differ" (
+  samples: List<(Sample, Share, Share)>,
+  per_phase: Tens,
+  imbalance: Tens,
+) {
+  var listed = block_of(samples.map(((sample, _, _)) => sample))
+  for id, (_, of_listed, of_peak) in samples {
+    edit reality = listed.realities[id]
+    reality.surge = listed.buildings[id].surge * of_listed / 100
+    reality.amps = reality.surge * of_peak / 100
+  }
+
+  limits = Limits { per_phase: 40 * per_phase, imbalance: 20 * imbalance }
+  done = run_block(listed, limits)
+  expect done.strain.is_within(limits)
+  for id, building in listed.buildings { expect done.outcome.estimate(id) >= building.surge }
+}
+
 type GrowthInTenths = Int where 10 <= it <= 20
 
 // Nothing can foresee the first start, so the limits have room for any one building.

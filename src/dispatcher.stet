@@ -23,6 +23,10 @@ pub type Dispatcher {
 }
   claim @board.circuits.size == @buildings.size
   claim every id in 0..@buildings.size { @board.circuits[id].phase == @buildings[id].phase }
+  // A switch that has been told to close has had at least its listed surge set aside.
+  claim every id, circuit in @board.circuits {
+    circuit.stage is :waiting or circuit.predicted >= @buildings[id].surge
+  }
   claim every id in @queue { id < @buildings.size }
   claim every id in 0..@buildings.size { @queue.has(id) }
   claim every pub method {
@@ -43,6 +47,12 @@ pub type Dispatcher {
     }
   }
   claim every pub method { @surges.remembers(old @surges) }
+  // No estimate ever falls.
+  claim every pub method {
+    every building in @buildings {
+      @surges.estimate(building) >= (old @surges).estimate(building)
+    }
+  }
   claim every pub method {
     if (old self).overlooks_nobody() { @overlooks_nobody() }
   }
@@ -136,6 +146,12 @@ pub fn Dispatcher.hear(edit self, id: Size, news: News) -> List<Event> {
   // The generator stays within its limits for as long as no meter reads above what was set aside.
   claim if board.are_within(old @board.circuits, @board.limits)
       and heard.most() <= (old @board.circuits[id]).most() {
+    board.are_within(@board.circuits, @board.limits)
+  }
+
+  // So it stays within them for as long as no meter reads above its building's listed surge.
+  spec is_above_list = news is :peaked(amps) | :settled(amps) and amps > (old @buildings)[id].surge
+  claim if board.are_within(old @board.circuits, @board.limits) and not is_above_list {
     board.are_within(@board.circuits, @board.limits)
   }
 

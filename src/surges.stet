@@ -50,6 +50,7 @@ pub spec fn Surges.expects(self, building: Building, peak: Amps) -> Bool {
 
 pub fn Surges.estimate(self, building: Building) -> Int {
   claim result >= building.amps and result >= @own_peak(building.name)
+  claim result >= building.surge
 
   // It allows for the worst start that any building of this kind has had.
   claim result * 100 >= building.surge * @lesson(building.kind).worst_seen
