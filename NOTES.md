@@ -1,10 +1,6 @@
 # Notes
 
 ## Open questions
-- **May an estimate fall below the listed surge?** Taken as yes, after gentle starts of its kind. So
-  a list on which nothing surges above its figure can still overload the generator: after one empty
-  home, two 50 A surges are taken as 48 A each, and a 100 A phase reaches 101 A. A floor at the
-  listed surge would stop that, and leave more buildings off.
 - **Should one start be enough to rule out its whole kind?** Taken as yes. A kiosk that's listed at
   2 A and surges to 12 A makes a 30 A surge of its kind count as 180 A, and the account gives that
   as the building's surge. A building whose meter never settles isn't scaled down, so it can do the
@@ -37,7 +33,10 @@
 4. Every building appears exactly once in the final account.
 5. The account never says that a building has power, or is off, unless that's known.
 6. Nobody is left off for lack of room while there's room for them.
-7. A surge that has been seen is never forgotten: that building's estimate doesn't fall below it.
+7. No estimate ever falls, and none is below the building's listed surge or a peak that its own
+   meter has shown.
+8. If no building surges or settles above its listed surge, the generator never goes past its
+   limits.
 
 ## Other rules
 - Each phase starts its buildings by priority, then largest listed surge, then the list's order.
@@ -45,8 +44,7 @@
   go ahead only when nothing is starting and no phase's next building fits.
 - The first building of a kind starts without the rest of its kind. If its switch is silent, they
   wait until the checks on it are over. Blank kinds are one kind.
-- A kind's estimates rise at once to its worst start, as a percentage of the listed surge. They fall
-  by at most 5 points for each start, and never below the worst one.
+- A kind's estimates rise at once to its worst start, as a percentage of the listed surge.
 - A start whose peak is 0 A, or whose meter never answered, leaves its kind's estimates as they
   were. If it was the first of its kind, the next one starts without the rest too.
 - When a start ends, its share is its peak as a percentage of its listed surge, rounded up. What it

@@ -157,9 +157,7 @@ pub fn Dispatcher.hear(edit self, id: Size, news: News) -> List<Event> {
 
   // Every reading reaches the building's own estimate at once, and its kind's when the start ends.
   claim if news is :peaked(amps) | :settled(amps) { @surges.own_peak(@buildings[id].name) >= amps }
-  claim if news is :settled(_) | :never_settled {
-    @surges.allows_for(@buildings[id], heard.peak) and @surges.expects(@buildings[id], heard.peak)
-  }
+  claim if news is :settled(_) | :never_settled { @surges.expects(@buildings[id], heard.peak) }
 
   @board.hear(id, news)
   if news is :peaked(amps) { @surges.record_peak(@buildings[id].name, amps) }

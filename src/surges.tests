@@ -10,18 +10,15 @@ test "a hard start raises the estimates of its own kind at once" {
   expect surges.estimate(shop) == 50
 }
 
-test "gentle starts lower an estimate slowly, as far as the worst of them" {
+test "gentle starts lower no estimate" {
   var surges = Surges.new()
-  surges.learn(small, 16)
-  expect surges.percent("homes") == 95
-  for _ in 0..20 { surges.learn(small, 10) }
-  expect surges.estimate(large) == 40
-}
+  gentle: Amps = each(0, 16)
+  for _ in 0..30 { surges.learn(small, gentle) }
+  expect surges.estimate(large) == 50
 
-test "an estimate never falls below the running load" {
-  var surges = Surges.new()
-  for _ in 0..30 { surges.learn(small, 0) }
-  expect surges.estimate(large) == 20
+  surges.learn(small, 30)
+  for _ in 0..30 { surges.learn(small, 10) }
+  expect surges.estimate(large) == 75
 }
 
 test "no start is forgotten" (building: Building, peaks: List<Amps>) {
