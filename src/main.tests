@@ -133,6 +133,38 @@ test "an empty home doesn't make its neighbors' surges pass for smaller" with sc
     """)
 }
 
+const shops = """
+  Kiosk,A,1,2,shop,high,,12,
+  Bakery,A,15,30,shop,,,,
+  Grocer,A,10,30,shop,,,,
+  """
+
+test "one mislisted kiosk doesn't keep the other shops off" with scenarios {
+  expect_account("--limit 160 --imbalance 80", shops, 0, """
+    Has power (3)
+      Kiosk   A  draws 1 A
+      Bakery  A  draws 15 A
+      Grocer  A  draws 10 A
+
+    Load now: 26 A on A, 0 A on B, 0 A on C
+    Simulated peaks: 46 A on A, 0 A on B, 0 A on C; widest gap 46 A
+
+    """)
+}
+
+test "one mislisted building whose meter flickers doesn't keep its kind off" with scenarios {
+  rows = "Butcher,A,10,30,shop,high,30,90,flicker\nBakery,B,15,40,shop,,,,\n"
+  expect_account("--limit 160 --imbalance 100", rows, 0, """
+    Has power (2)
+      Butcher  A  no steady reading; counted as 90 A
+      Bakery   B  draws 15 A
+
+    Load now: 0 to 90 A on A, 15 A on B, 0 A on C
+    Simulated peaks: 90 A on A, 40 A on B, 0 A on C; widest gap 90 A
+
+    """)
+}
+
 test "a building that's far bigger than listed is opened again, and the rest go on" with scenarios {
   with_block("Garage,A,10,40,80,90,\nSaab,A,10,25,,,\n", () => {
     result = run_command(usual)
