@@ -219,6 +219,22 @@ test "however wrong the list is, the run ends with the known loads within the li
   expect limits.breach(run_block(listed, limits).outcome.board.forecast()) is none
 }
 
+type OddDraw = Int where 0 <= it <= 300
+
+test "one odd building at most doubles the others' estimates, however often it starts" (
+  odd: (Sample, OddDraw, Share),
+  others: List<Sample>,
+) {
+  (sample, surge, share) = odd
+  var listed = block_of([sample] + others)
+  listed.realities[0] = Reality { ..listed.realities[0], amps: surge * share / 100, surge }
+
+  outcome = run_block(listed, Limits { per_phase: 240, imbalance: 80 }).outcome
+  for id in 1..listed.buildings.size {
+    expect outcome.estimate(id) <= 2 * listed.buildings[id].surge
+  }
+}
+
 // What becomes of a call. An order that's held up lands after the switch's next answer, and one
 // that's stranded lands after the run.
 type Fate = arrives | lost | unanswered | held_up | stranded

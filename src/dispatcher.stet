@@ -57,6 +57,15 @@ pub type Dispatcher {
     if (old self).overlooks_nobody() { @overlooks_nobody() }
   }
 
+// Two buildings of this kind have each shown a peak of more than twice their listed surge.
+spec fn Dispatcher.has_two_outliers(self, kind: Str) -> Bool {
+  any first in @buildings {
+    first.kind == kind and @surges.is_outlier(first) and any second in @buildings {
+      second.kind == kind and @surges.is_outlier(second) and second.name != first.name
+    }
+  }
+}
+
 // The building is waiting, though there's room for it.
 pub spec fn Dispatcher.could_start(self, id: Size) -> Bool {
   @board.circuits[id].stage is :waiting and @board.has_room(@buildings[id].phase, @estimate(id))
@@ -193,6 +202,11 @@ pub fn Dispatcher.estimate(self, id: Size) -> Int {
   claim never panics
   claim result == @surges.estimate(@buildings[id])
   claim result >= @surges.own_peak(@buildings[id].name)
+
+  // One building alone never takes another's estimate above twice its listed surge.
+  claim result <= 2 * @buildings[id].surge
+    or result == @surges.own_peak(@buildings[id].name)
+    or @has_two_outliers(@buildings[id].kind)
 
   @surges.estimate(@buildings[id])
 }

@@ -31,6 +31,10 @@ pub spec fn Surges.expects(self, building: Building, peak: Amps) -> Bool {
   building.surge * @percent(building.kind) >= 100 * min(peak, 2 * building.surge)
 }
 
+pub spec fn Surges.is_outlier(self, building: Building) -> Bool {
+  @own_peak(building.name) > 2 * building.surge
+}
+
 pub fn Surges.estimate(self, building: Building) -> Int {
   claim result >= building.surge and result >= @own_peak(building.name)
   claim result * 100 >= building.surge * @percent(building.kind)
