@@ -1,10 +1,6 @@
 # Notes
 
 ## Open questions
-- **Should one start be enough to rule out its whole kind?** Taken as yes. A kiosk that's listed at
-  2 A and surges to 12 A makes a 30 A surge of its kind count as 180 A, and the account gives that
-  as the building's surge. A building whose meter never settles isn't scaled down, so it can do the
-  same. The alternative is to cap what one start can add.
 - **Should opening a building wait until the other phases have settled?** Taken as no. If all three
   phases start buildings that draw 70 A and were listed at 20 A, with 60 A of imbalance allowed, the
   first to settle is opened, which unbalances the rest, and all end up off. Waiting would keep them
@@ -37,6 +33,7 @@
    meter has shown.
 8. If no building surges or settles above its listed surge, the generator never goes past its
    limits.
+9. One building alone never takes another's estimate above twice its listed surge.
 
 ## Other rules
 - Each phase starts its buildings by priority, then largest listed surge, then the list's order.
@@ -44,11 +41,15 @@
   go ahead only when nothing is starting and no phase's next building fits.
 - The first building of a kind starts without the rest of its kind. If its switch is silent, they
   wait until the checks on it are over. Blank kinds are one kind.
-- A kind's estimates rise at once to its worst start, as a percentage of the listed surge.
+- When a start ends, its share is its peak as a percentage of its listed surge, rounded up. What it
+  settles at, or whether it settles, makes no difference. A building that starts more than once has
+  one share, its worst.
+- A kind's percentage is the greatest of 100, the worst share among its buildings up to 200, and the
+  second-worst share however high. A progress line tells of each change in it.
+- A building's estimate is its listed surge times that percentage, rounded up, or its own highest
+  peak if that's more.
 - A start whose peak is 0 A, or whose meter never answered, leaves its kind's estimates as they
   were. If it was the first of its kind, the next one starts without the rest too.
-- When a start ends, its share is its peak as a percentage of its listed surge, rounded up. What it
-  settles at, or whether it settles, makes no difference.
 - Nothing closes while a building that surged above its prediction has yet to settle.
 - A meter has settled when three readings in a row are equal, with none missed between them. After
   20 tries without that, the building keeps its power, stays counted at its surge, and balances

@@ -27,6 +27,7 @@ pub type Dispatcher {
   claim every id, circuit in @board.circuits {
     circuit.stage is :waiting or circuit.predicted >= @buildings[id].surge
   }
+  claim @surges.is_backed_by(@buildings)
   claim every id in @queue { id < @buildings.size }
   claim every id in 0..@buildings.size { @queue.has(id) }
   claim every pub method {
@@ -168,6 +169,12 @@ pub fn Dispatcher.hear(edit self, id: Size, news: News) -> List<Event> {
   claim if news is :peaked(amps) | :settled(amps) { @surges.own_peak(@buildings[id].name) >= amps }
   claim if news is :settled(_) | :never_settled { @surges.expects(@buildings[id], heard.peak) }
 
+  // No building is taken to have drawn more than its own meter has shown.
+  claim every name: Text {
+    @surges.own_peak(name) == (old @surges).own_peak(name)
+      or (name == @buildings[id].name and @surges.own_peak(name) <= heard.peak)
+  }
+
   @board.hear(id, news)
   if news is :peaked(amps) { @surges.record_peak(@buildings[id].name, amps) }
   var events: List<Event> = [@change_of(id)]
@@ -225,6 +232,11 @@ fn Dispatcher.change_of(self, id: Size) -> Event {
 }
 
 fn Dispatcher.learn_from(edit self, id: Size) -> List<Event> {
+  require id < @buildings.size
+  claim identical(self, Dispatcher { ..old self, surges: @surges })
+  claim @surges.own_peak(@buildings[id].name) >= @board.circuits[id].peak
+  claim @surges.expects(@buildings[id], @board.circuits[id].peak)
+
   building = @buildings[id]
   peak = @board.circuits[id].peak
   if peak == 0 { return [] }  // The meter showed nothing.

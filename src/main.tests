@@ -165,6 +165,44 @@ test "one mislisted building whose meter flickers doesn't keep its kind off" wit
     """)
 }
 
+test "a building that starts twice isn't taken for two" with scenarios {
+  rows = """
+    Garage,A,5,10,workshop,high,50,60,
+    Lathe,B,20,20,workshop,,,,
+    Saw,C,20,20,workshop,,,,
+    Tailor,A,5,7,workshop,low,,,
+    """
+  expect_account("--limit 200 --imbalance 45", rows, 1, """
+    Has power (4)
+      Garage  A  draws 50 A
+      Lathe   B  draws 20 A
+      Saw     C  draws 20 A
+      Tailor  A  draws 5 A
+
+    Load now: 55 A on A, 20 A on B, 20 A on C
+    Simulated peaks: 60 A on A, 20 A on B, 20 A on C; widest gap 60 A
+    WARNING: the generator went past its limits, as the estimates were too low
+
+    """)
+}
+
+test "a progress line tells of each change in a kind's percentage" with scenarios {
+  list = """
+    name,phase,amps,surge,kind,real_surge
+    Empty,A,1,52,pumps,2
+    First,A,1,51,pumps,204
+    Gentle,A,1,50,pumps,90
+    Second,A,1,49,pumps,147
+    """
+  with_list(list, () => {
+    lines = run_command("block.csv --limit 1000 --imbalance 1000").stderr.lines()
+    expect lines.filter(line => line.contains("now taken")).map(line => line[11..]) == [
+      "Surges for \"pumps\" are now taken as 200% of what's listed",
+      "Surges for \"pumps\" are now taken as 300% of what's listed",
+    ]
+  })
+}
+
 test "a building that's far bigger than listed is opened again, and the rest go on" with scenarios {
   with_block("Garage,A,10,40,80,90,\nSaab,A,10,25,,,\n", () => {
     result = run_command(usual)

@@ -1,12 +1,53 @@
 // Revises the listed surges by what the meters have shown for each kind of building.
 import ./block { Amps, Building }
 
+// One meter can't tell an odd building from a mislisted kind, so it takes two to go above this.
+const max_from_one = 200
+
 // A surge as a percentage of the listed one. The largest is a listed 1 A that drew 1,000,000 A.
 pub type Percent = Int where 0 <= it <= 100_000_000
 
-pub type Surges { by_kind: Map<Text, Percent> = Map(), peak_by_name: Map<Text, Amps> = Map() }
-  // A gentle start may only mean that nobody was home, so it's no reason to expect less of anyone.
-  claim every _, percent in @by_kind { percent >= 100 }
+// Each building's worst start, and the percentage that's expected of their kind as a result.
+type Lesson { share_by_name: Map<Text, Percent> = Map(), percent: Percent = 100 }
+  // That's the greatest of 100, the worst share up to 200, and the second-worst share.
+  claim @percent >= 100
+  claim every name: Text { @percent >= min(@share(name), 200) }
+  claim every first: Text {
+    every second: Text {
+      first == second or @percent >= min(@share(first), @share(second))
+    }
+  }
+  claim @percent == 100 or any first: Text {
+    @share(first) >= @percent
+      and (@percent <= 200 or any second: Text { second != first and @share(second) >= @percent })
+  }
+
+fn Lesson.share(self, name: Str) -> Percent { @share_by_name.get(name) else 0 }
+
+fn Lesson.add(edit self, name: Str, share: Percent) {
+  claim @share(name) == max(share, (old self).share(name))
+  claim every other: Text { other == name or @share(other) == (old self).share(other) }
+
+  cap = max(max_from_one, @worst_share_except(name))
+  @share_by_name[name] = max(@share(name), share)
+  @percent = max(@percent, min(share, cap))
+}
+
+fn Lesson.worst_share_except(self, name: Str) -> Percent {
+  claim every other: Text { other == name or @share(other) <= result }
+  claim result == 0 or any other: Text { other != name and @share(other) == result }
+
+  var worst: Percent = 0
+  for other, share in @share_by_name {
+    invariant worst == 0 or any seen: Text { seen != name and @share(seen) == worst }
+
+    if other != name { worst = max(worst, share) }
+  }
+
+  worst
+}
+
+pub type Surges { by_kind: Map<Text, Lesson> = Map(), peak_by_name: Map<Text, Amps> = Map() }
 
 pub fn Surges.new() -> Surges {
   claim every building: Building { result.estimate(building) == building.surge }
@@ -16,19 +57,41 @@ pub fn Surges.new() -> Surges {
 
 pub fn Surges.has_measured(self, kind: Str) -> Bool { @by_kind.has(kind) }
 
-pub fn Surges.percent(self, kind: Str) -> Percent { @by_kind.get(kind) else 100 }
+pub fn Surges.percent(self, kind: Str) -> Percent { @by_kind.get(kind)?.percent else 100 }
 
 pub fn Surges.own_peak(self, name: Str) -> Amps { @peak_by_name.get(name) else 0 }
 
-// No building's peak, and no kind's percentage, is lower than it was `before`.
+// No building's peak or share, and no kind's percentage, is lower than it was `before`.
 pub spec fn Surges.remembers(self, before: Surges) -> Bool {
   (every name: Text { @own_peak(name) >= before.own_peak(name) })
-    and every kind: Text { @percent(kind) >= before.percent(kind) }
+    and (every kind: Text { @percent(kind) >= before.percent(kind) })
+    and every kind: Text {
+      every name: Text { @share(kind, name) >= before.share(kind, name) }
+    }
 }
 
-// The building's kind is expected to start at least as hard as this, up to double what's listed.
+// This start counts in full toward the building's share, and by itself toward its kind's
+// percentage, up to double what's listed.
 pub spec fn Surges.expects(self, building: Building, peak: Amps) -> Bool {
-  building.surge * @percent(building.kind) >= 100 * min(peak, 2 * building.surge)
+  building.surge * @share(building.kind, building.name) >= 100 * peak
+    and building.surge * @percent(building.kind) >= 100 * min(peak, 2 * building.surge)
+}
+
+pub spec fn Surges.share(self, kind: Str, name: Str) -> Int {
+  if @by_kind.get(kind) is some(lesson) { lesson.share(name) } else { 0 }
+}
+
+// Every share is that of a peak which one of these buildings has shown.
+pub spec fn Surges.is_backed_by(self, buildings: [Building]) -> Bool {
+  every kind: Text {
+    every name: Text {
+      @share(kind, name) == 0 or any building in buildings {
+        building.kind == kind
+          and building.name == name
+          and building.surge * (@share(kind, name) - 1) < 100 * @own_peak(name)
+      }
+    }
+  }
 }
 
 pub spec fn Surges.is_outlier(self, building: Building) -> Bool {
@@ -65,7 +128,7 @@ pub fn Surges.learn(edit self, building: Building, peak: Amps) {
   }
 
   @record_peak(building.name, peak)
-  @by_kind[building.kind] = max(@percent(building.kind), share_of(building, peak))
+  @by_kind.get_or_insert(building.kind, Lesson {}).add(building.name, share_of(building, peak))
 }
 
 // What it settles at makes no difference, since all of its kind may have outgrown the list.
