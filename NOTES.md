@@ -59,6 +59,8 @@
 - A switch ignores an order that's older than one it has seen, so a check can't be overtaken.
 - A building that ends up drawing more than was predicted is opened again if its own phase could be
   over the limit or too far ahead. It then waits for room for what it really drew.
+- If a building is left off for lack of room and its estimate is above its listed surge, its row
+  gives both, as in "with its 60 A surge (listed as 30 A)".
 - A switch is told to close at most three times.
 - Currents are whole amps, up to 1,000,000. `--speed` goes up to 1,000.
 - Names and kinds are compared without regard to case, or to invisible characters such as direction

@@ -105,7 +105,7 @@ fn detail(outcome: Dispatcher, forecast: Forecast, id: Size) -> Text {
     :waiting => match why_waiting(outcome, forecast, id) {
       :stopped => "the run was stopped while it was waiting"
       :no_room(breach) =>
-        "with its {outcome.estimate(id)} A surge, {explain(breach, outcome.board.limits)}"
+        "with its {surge_of(outcome, id)}, {explain(breach, outcome.board.limits)}"
       :overlooked => "it was overlooked, though there's room for its {outcome.estimate(id)} A surge"
     }
   }
@@ -124,6 +124,12 @@ fn why_waiting(outcome: Dispatcher, forecast: Forecast, id: Size) -> Wait {
 
   if outcome.was_stopped { return :stopped }
   if outcome.obstacle(forecast, id) is some(breach) { :no_room(breach) } else { :overlooked }
+}
+
+// An estimate is never passed off as the list's figure.
+fn surge_of(outcome: Dispatcher, id: Size) -> Text {
+  (estimate, listed) = (outcome.estimate(id), outcome.buildings[id].surge)
+  if estimate > listed { "{estimate} A surge (listed as {listed} A)" } else { "{estimate} A surge" }
 }
 
 fn explain(breach: Breach, limits: Limits) -> Text {

@@ -152,6 +152,61 @@ test "one mislisted kiosk doesn't keep the other shops off" with scenarios {
     """)
 }
 
+test "an estimate that keeps a building off is given with its listed surge" with scenarios {
+  expect_account("--limit 160 --imbalance 70", shops, 1, """
+    Has power (2)
+      Kiosk   A  draws 1 A
+      Bakery  A  draws 15 A
+
+    Left off (1)
+      Grocer  A  with its 60 A surge (listed as 30 A), phase A could lead B by 76 A (limit 70)
+
+    Load now: 16 A on A, 0 A on B, 0 A on C
+    Simulated peaks: 31 A on A, 0 A on B, 0 A on C; widest gap 31 A
+
+    """)
+}
+
+test "two hard starts take their kind's estimates as far as the gentler one" with scenarios {
+  rows = """
+    Pump 1,A,2,10,pumps,high,,40,
+    Pump 2,A,2,10,pumps,high,,30,
+    Pump 3,A,10,30,pumps,,,95,
+    """
+  expect_account("--limit 80 --imbalance 80", rows, 1, """
+    Has power (2)
+      Pump 1  A  draws 2 A
+      Pump 2  A  draws 2 A
+
+    Left off (1)
+      Pump 3  A  with its 90 A surge (listed as 30 A), phase A could reach 94 A (limit 80)
+
+    Load now: 4 A on A, 0 A on B, 0 A on C
+    Simulated peaks: 40 A on A, 0 A on B, 0 A on C; widest gap 40 A
+
+    """)
+}
+
+test "shares and estimates are rounded up, and an unrevised surge is given once" with scenarios {
+  rows = """
+    Flat,A,3,7,homes,high,,8,
+    Tower,A,20,41,homes,,,,
+    Lift,A,10,60,lift,,,,
+    """
+  expect_account("--limit 50 --imbalance 50", rows, 1, """
+    Has power (1)
+      Flat  A  draws 3 A
+
+    Left off (2)
+      Tower  A  with its 48 A surge (listed as 41 A), phase A could reach 51 A (limit 50)
+      Lift   A  with its 60 A surge, phase A could reach 63 A (limit 50)
+
+    Load now: 3 A on A, 0 A on B, 0 A on C
+    Simulated peaks: 8 A on A, 0 A on B, 0 A on C; widest gap 8 A
+
+    """)
+}
+
 test "one mislisted building whose meter flickers doesn't keep its kind off" with scenarios {
   rows = "Butcher,A,10,30,shop,high,30,90,flicker\nBakery,B,15,40,shop,,,,\n"
   expect_account("--limit 160 --imbalance 100", rows, 0, """
@@ -212,7 +267,7 @@ test "a building that's far bigger than listed is opened again, and the rest go 
         Saab  A  draws 10 A
 
       Left off (1)
-        Garage  A  with its 90 A surge, phase A could lead B by 100 A (limit 60)
+        Garage  A  with its 90 A surge (listed as 40 A), phase A could lead B by 100 A (limit 60)
 
       Load now: 10 A on A, 0 A on B, 0 A on C
       """)
