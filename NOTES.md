@@ -1,25 +1,7 @@
 # Notes
 
 ## Open questions
-- **Should opening a building wait until the other phases have settled?** Taken as no. If all three
-  phases start buildings that draw 70 A and were listed at 20 A, with 60 A of imbalance allowed, the
-  first to settle is opened, which unbalances the rest, and all end up off. Waiting would keep them
-  on, but would leave a real imbalance in place for longer.
-- **Does a surge count toward the imbalance?** Taken as yes. So a building whose surge is more than
-  the allowed imbalance can only start once both other phases are well ahead of its own.
-- **Can a switch that doesn't answer balance the other phases?** Taken as no. It counts in full on
-  its own phase, but it may be open, so no other phase may lean on it. The same goes for a building
-  that's still starting.
-- **What is a silent switch's "full load"?** Taken as the surge that was predicted when it was told
-  to close, since that order may land at any moment. It isn't raised if its kind's estimates rise
-  later, and nor is that of a building with no meter. Raising them would be safer, but could leave
-  the supply counted as outside its limits, with nothing more able to close.
-- **May a switch close while the supply is already outside its limits, if that might help?** Taken
-  as no.
-- **Should there be a margin for surges above their estimates?** None is added, so the operator
-  should leave one in `--limit`.
-- **Does rule 6 outrank the three attempts?** Taken as no. A building that's opened again on its
-  third attempt stays off even if room is found later, and the account says what it drew.
+None.
 
 ## Rules that must always hold
 1. A switch closes only if the predicted load, surges included, fits its phase's limit.
@@ -28,7 +10,8 @@
 3. A switch that doesn't answer counts as drawing its full load until it's checked.
 4. Every building appears exactly once in the final account.
 5. The account never says that a building has power, or is off, unless that's known.
-6. Nobody is left off for lack of room while there's room for them.
+6. Nobody is left off for lack of room while there's room for them. This doesn't cover a building
+   that has used its three attempts.
 7. No estimate ever falls, and none is below the building's listed surge or a peak that its own
    meter has shown.
 8. If no building surges or settles above its listed surge, the generator never goes past its
@@ -36,6 +19,15 @@
 9. One building alone never takes another's estimate above twice its listed surge.
 
 ## Other rules
+- A surge counts toward the imbalance. So a building whose surge is more than the allowed imbalance
+  can only start once both other phases are well ahead of its own.
+- A switch that doesn't answer, or a building that's still starting, counts in full on its own
+  phase, but no other phase may lean on it for balance.
+- A silent switch's full load is the surge that was predicted when it was told to close. It isn't
+  raised if its kind's estimates rise later, and nor is that of a building with no meter.
+- No switch closes while the supply is outside its limits, even if that might help.
+- No margin is added for surges above their estimates, so the operator should leave one in
+  `--limit`.
 - Each phase starts its buildings by priority, then largest listed surge, then the list's order.
 - A building that has to wait holds up those behind it on its phase, unless it can never fit. They
   go ahead only when nothing is starting and no phase's next building fits.
@@ -59,9 +51,11 @@
 - A switch ignores an order that's older than one it has seen, so a check can't be overtaken.
 - A building that ends up drawing more than was predicted is opened again if its own phase could be
   over the limit or too far ahead. It then waits for room for what it really drew.
+- Opening a building doesn't wait for the other phases to settle.
 - If a building is left off for lack of room and its estimate is above its listed surge, its row
   gives both, as in "with its 60 A surge (listed as 30 A)".
-- A switch is told to close at most three times.
+- A switch is told to close at most three times. A building that's opened again on its third attempt
+  stays off even if room is found later, and the account says what it drew.
 - Currents are whole amps, up to 1,000,000. `--speed` goes up to 1,000.
 - Names and kinds are compared without regard to case, or to invisible characters such as direction
   marks.
