@@ -24,6 +24,9 @@ the account to standard output:
     Unknown, so treat as live and check by hand (1)
       Church hall  C  its switch didn't answer; counted as 8 A
 
+If the meters have raised an estimate that keeps a building off, its row gives the listed figure
+too, as in `with its 60 A surge (listed as 30 A)`. NOTES.md has the rule for estimates.
+
 It exits with 0 if everyone has power and the generator kept within its limits, 1 if not, 2 for a
 mistake in the options or the list, and 3 if the account couldn't be written. Ctrl-C closes nothing
 more, sees out what's under way and prints the account. A second Ctrl-C ends it at once.
@@ -42,6 +45,16 @@ A CSV file with a row for each building. The first four columns are required.
 | `priority` | `high`, `normal` (the default) or `low` |
 | `real_amps`, `real_surge` | What it really draws, if that's different. Only the simulation sees these |
 | `fault` | For the simulation too: `lost_order`, `lost_reply`, `mute` (obeys but never answers), `dead`, `jammed`, `no_meter` or `flicker` (the meter never settles) |
+
+## Limits
+
+The generator's limits are kept for *predicted* loads. A building that surges above its estimate can
+still take the generator past them, and the account then ends with a warning.
+
+- A kind that really surges at more than double its listing is underestimated until a second
+  building shows it.
+- Two odd buildings can still keep their kind off.
+- Opening a building while other phases are still starting can unbalance them.
 
 ## What's proved, and what isn't
 
@@ -70,12 +83,18 @@ limit or too far ahead.
 still under way or no waiting building fits. The account blames a lack of room only if there's none.
 A building that has used its three attempts is no longer waiting, so this doesn't cover it.
 
-**Estimates (7).** It's proved that every peak a meter shows reaches the dispatcher, and that the
-building's estimate never again falls below it. When a start ends, its peak is recorded for its
-kind. It's scaled down if the building is bigger than listed, but never to below its listed surge.
-No estimate is a smaller share of the listed surge than the worst that's recorded for its kind. That
-estimates rise no further than the meters call for is partly proved, and otherwise tested. When a
-kind counts as measured is only tested.
+**Estimates (7, 9).** It's proved that no estimate ever falls or is below the listed surge. Every
+peak that a meter shows reaches the dispatcher, and the building's estimate is never again below it.
+When a start ends, its whole peak counts toward the building's share, and no share is more than its
+own meter has shown, rounded up. A kind's percentage is exactly the greatest of 100, its worst share
+up to 200 and its second-worst share. An estimate is above twice the listed surge only if the
+building drew that much itself, or two of its kind each drew more than twice theirs. When a kind
+counts as measured is only tested, as is that a share doesn't count until its start has ended.
+
+**A list that never understates a surge (8).** It's proved that at least the listed surge is set
+aside for every switch that's told to close, and that the counted loads stay within the limits for
+as long as no meter reads above its building's listed surge. That the simulated generator's real
+loads then stay within them is only tested.
 
 **The account (4, 5).** It's proved that the list's names are all different, and that each has
 exactly one row. A building whose switch's position isn't known is listed neither as having power
@@ -95,7 +114,3 @@ same name or kind; the order of starts; the progress lines and the totals below 
 other exit codes; and the simulation. The tests include generated blocks, true and wrong, 3,000
 buildings, and a link that loses, delays and strands calls while buildings are opened again and the
 run is stopped.
-
-The limits are kept for *predicted* loads. A building that surges above its estimate can still take
-the generator past them, and the account then ends with a warning. Gentle starts lower a kind's
-estimates, so that can happen even if nothing surges above what's listed.
