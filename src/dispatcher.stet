@@ -234,8 +234,13 @@ fn Dispatcher.change_of(self, id: Size) -> Event {
 fn Dispatcher.learn_from(edit self, id: Size) -> List<Event> {
   require id < @buildings.size
   claim identical(self, Dispatcher { ..old self, surges: @surges })
-  claim @surges.own_peak(@buildings[id].name) >= @board.circuits[id].peak
+  claim @surges.remembers(old @surges)
   claim @surges.expects(@buildings[id], @board.circuits[id].peak)
+  claim @surges.own_peak(@buildings[id].name)
+    == max(@board.circuits[id].peak, (old @surges).own_peak(@buildings[id].name))
+  claim every name: Text {
+    name == @buildings[id].name or @surges.own_peak(name) == (old @surges).own_peak(name)
+  }
 
   building = @buildings[id]
   peak = @board.circuits[id].peak
