@@ -12,11 +12,14 @@ None.
 5. The account never says that a building has power, or is off, unless that's known.
 6. Nobody is left off for lack of room while there's room for them. This doesn't cover a building
    that has used its three attempts.
-7. No estimate ever falls, and none is below the building's listed surge or a peak that its own
-   meter has shown.
+7. No estimate ever falls during a run, and none is below the building's listed surge or a peak
+   that its own meter has shown.
 8. If no building surges or settles above its listed surge, the generator never goes past its
    limits.
 9. One building alone never takes another's estimate above twice its listed surge.
+10. No run loses or lowers a logged peak, however it ends: the file is always the old logbook or the
+    new one, whole.
+11. No estimate is below its building's logged peak.
 
 ## Other rules
 - A surge counts toward the imbalance. So a building whose surge is more than the allowed imbalance
@@ -28,18 +31,23 @@ None.
 - No switch closes while the supply is outside its limits, even if that might help.
 - No margin is added for surges above their estimates, so the operator should leave one in
   `--limit`.
-- Each phase starts its buildings by priority, then largest listed surge, then the list's order.
+- Each phase starts its buildings by priority, then highest turn in the logbook, then largest listed
+  surge, then the list's order.
 - A building that has to wait holds up those behind it on its phase, unless it can never fit. They
   go ahead only when nothing is starting and no phase's next building fits.
-- The first building of a kind starts without the rest of its kind. If its switch is silent, they
-  wait until the checks on it are over. Blank kinds are one kind.
+- The first building of a kind starts without the rest of its kind, whatever the logbook holds. If
+  its switch is silent, they wait until the checks on it are over. Blank kinds are one kind.
 - When a start ends, its share is its peak as a percentage of its listed surge, rounded up. What it
   settles at, or whether it settles, makes no difference. A building that starts more than once has
   one share, its worst.
 - A kind's percentage is the greatest of 100, the worst share among its buildings up to 200, and the
   second-worst share however high. A progress line tells of each change in it.
-- A building's estimate is its listed surge times that percentage, rounded up, or its own highest
-  peak if that's more.
+- A building's estimate is the greatest of its listed surge times that percentage, rounded up, its
+  own highest peak in this run, and its floor. The percentage comes from this run's meters alone.
+- A building's floor is its logged peak. If it has none, its floor is its listed surge times its
+  kind's logged percentage, rounded up. That follows the same rule as the other percentage, with
+  each share taken from a logged peak and today's listed surge. Only buildings in today's list count
+  toward it.
 - A start whose peak is 0 A, or whose meter never answered, leaves its kind's estimates as they
   were. If it was the first of its kind, the next one starts without the rest too.
 - Nothing closes while a building that surged above its prediction has yet to settle.
@@ -62,3 +70,20 @@ None.
 - A list with an unknown column, a repeated name or a surge below its `amps` is refused before any
   switch moves.
 - SIGTERM and SIGHUP act as Ctrl-C does, and the program then ends by that signal.
+- The logbook is read as the list is, and names are matched as the list compares them. In `peak` and
+  `turn`, 0 or a blank means none, and a building with no row has neither. A turn has no upper
+  limit.
+- A logbook that's missing, or has nothing but white space, is empty. One that can't be read, or has
+  a missing or unknown column, a bad cell or a repeated name, is refused before any switch moves,
+  and left untouched. The message names the file, and the line of a bad row.
+- The buildings whose rows in the account blame a lack of room all get the same new turn: one more
+  than the highest anywhere in the logbook. Every other turn stays. So a run that's stopped changes
+  no turn.
+- The logbook is written after every run that wasn't refused, just before the account is printed.
+  Each peak becomes the greater of the logged one and this run's highest, even if the meter never
+  settled or the building was opened again.
+- Old rows keep their order and their names' spelling, and stay even if the building isn't in
+  today's list. Every listed building without a row gets one at the end, in the list's order. The
+  columns are written as `name,peak,turn`, with 0 for none.
+- If the logbook can't be written, the account is still printed, a message names the file, and the
+  exit code is 3. A missing folder isn't created.
