@@ -87,10 +87,7 @@ pub fn parse(text: Str) -> Block {
 fn read_rows(text: Str) -> Block {
   claim if succeeds { has_distinct_names(result.buildings) }
 
-  var reader = csv.named_reader(text, ',')
-  reader.rename_columns(name => name.trim().lower_ascii())
-  check_columns(reader.names)
-
+  var reader = read_header(text, required_columns, optional_columns)
   options = csv.RecordOptions { allow_missing: optional_columns, trim_cells: true }
   var block = Block {}, names = Set<Text>()
   while reader.next() {
@@ -112,29 +109,38 @@ fn read_rows(text: Str) -> Block {
 
 // Names and kinds are compared by what the operator can see of them. Arabic text often comes with
 // invisible direction marks, so two cells that look the same may differ by those.
-fn visible_key(cell: Str) -> Text {
+pub fn visible_key(cell: Str) -> Text {
   shown = cell.chars.filter(c => not unicode.is_default_ignorable(c) and not c.is_unsafe_to_print())
   unicode.name_key(Text.from_chars(shown))
 }
 
 // An unknown column is refused, since a misspelled "priority" would send a clinic to the back.
-fn check_columns(names: [Text]) {
-  for column in required_columns {
-    if not names.any(name => name == column) {
+pub fn read_header(text: Str, required: [Str], optional: [Str]) -> csv.Reader {
+  var reader = csv.named_reader(text, ',')
+  reader.rename_columns(name => name.trim().lower_ascii())
+  for column in required {
+    if not reader.names.any(name => name == column) {
       fail BadList { reason: "there's no \"{column}\" column" }
     }
   }
 
-  for name in names {
-    if not required_columns.has(name) and not optional_columns.has(name) {
+  for name in reader.names {
+    if not required.has(name) and not optional.has(name) {
       fail BadList { reason: "\"{name}\" isn't a known column" }
     }
   }
+
+  reader
+}
+
+pub fn name_mistake(name: Str) -> Text? {
+  if visible_key(name).is_empty() { return "the name is blank" }
+  if name.chars.any(c => c < ' ') { return "the name has a control character" }
+  none
 }
 
 fn Row.mistake(self) -> Text? {
-  if visible_key(@name).is_empty() { return "the name is blank" }
-  if @name.chars.any(c => c < ' ') { return "the name has a control character" }
+  if name_mistake(@name) is some(mistake) { return mistake }
   if @surge < @amps { return "surge is less than amps" }
   if @reality().surge < @reality().amps { return "real_surge is less than the running load" }
   none

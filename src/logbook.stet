@@ -1,0 +1,63 @@
+// What's kept from one outage to the next: each building's highest peak, and its turn.
+import csv
+import ./block { Amps, BadList, visible_key }
+import ./turn { Turn }
+
+data Entry { name: Text, peak: Amps = 0, turn: Turn = Turn {} }
+
+// The entries are in the file's order, and each is under its name's `visible_key`.
+pub type Logbook { entries: Map<Text, Entry> = Map() }
+
+pub fn Logbook.new() -> Logbook { Logbook {} }
+
+pub fn Logbook.peak(self, name: Str) -> Amps { @entries.get(visible_key(name))?.peak else 0 }
+
+pub fn Logbook.turn(self, name: Str) -> Turn { @entries.get(visible_key(name))?.turn else Turn {} }
+
+data Row { name: Text, peak: Amps?, turn: Turn? }
+
+Row is csv.Csv { is_saved = true }
+
+const columns: [Str] = ["name", "peak", "turn"]
+
+pub fn parse(text: Str) -> Logbook {
+  if text.trim_prefix("\u{feff}").is_blank() { return Logbook {} }
+  read_rows(text) catch e {
+    match e {
+      BadList(problem) => fail problem
+      csv.ParseError(problem) => fail BadList { reason: "{problem}" }
+      csv.RecordError(problem) => fail BadList { reason: "{problem}" }
+    }
+  }
+}
+
+fn read_rows(text: Str) -> Logbook {
+  var reader = block.read_header(text, columns, [])
+  var entries = Map<Text, Entry>()
+  while reader.next() {
+    row = reader.decode<Row>(csv.RecordOptions { trim_cells: true })
+    if block.name_mistake(row.name) is some(mistake) {
+      fail BadList { reason: "line {reader.line}: {mistake}" }
+    }
+
+    key = visible_key(row.name)
+    if entries.has(key) {
+      fail BadList { reason: "line {reader.line}: {row.name} is listed twice" }
+    }
+
+    entries[key] = Entry { name: row.name, peak: row.peak else 0, turn: row.turn else Turn {} }
+  }
+
+  Logbook { entries }
+}
+
+pub fn Logbook.text(self) -> Text {
+  // A writer for people would change the spelling of some names.
+  var writer = csv.Writer.for_programs(',', line_ending: :lf)
+  writer.write_row(columns.map(column => "{column}"))
+  for _, entry in @entries {
+    writer.write_row([entry.name, "{entry.peak}", "{entry.turn}"])
+  }
+
+  writer.take_text()
+}

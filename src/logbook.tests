@@ -1,0 +1,60 @@
+const header = "name,peak,turn\n"
+
+fn refusal(text: Str) -> Text {
+  _ = parse(text) catch e { return e.reason }
+  "accepted"
+}
+
+test "reads columns in any order, with spaces and capitals, and writes them as usual" {
+  book =
+    parse("\u{feff}Turn, name ,PEAK\r\n2, Saab building , 36\r\n\r\n,Water pumps,70\r\n1,X,\r\n")
+  expect book.text() == header + "Saab building,36,2\nWater pumps,70,0\nX,0,1\n"
+}
+
+test "names are matched as the list compares them, and one with no row has nothing" {
+  book = parse(header + "SAAB\u{200f},36,2\n")
+  expect book.peak("Saab") == 36 and "{book.turn("Saab")}" == "2"
+  expect book.peak("Khoury") == 0 and book.turn("Khoury") == Turn {}
+}
+
+test "a file with nothing in it is an empty logbook" {
+  expect parse(each("", "\n", " \r\n", "\u{feff}", "name,peak,turn")).text() == header
+}
+
+test "numbers are spelled as in the list, and a turn may be of any size" {
+  expect parse(header + "X,36.0,2.0\nY,+7,+03\n").text() == header + "X,36,2\nY,7,3\n"
+
+  huge = header + "X,1000000,{"9".repeat(each(19, 20, 6000))}\n"
+  expect parse(huge).text() == huge
+}
+
+test "refuses a header that lacks a column, or has a stray or repeated one" {
+  expect refusal("name,peak\nX,5\n") == `there's no "turn" column`
+  expect refusal("name,turn\n") == `there's no "peak" column`
+  expect refusal("X,5,0\n") == `there's no "name" column`
+  expect refusal("name,peak,turn,note\n") == `"note" isn't a known column`
+  expect refusal("name,peak,turn,Peak\n") != "accepted"
+}
+
+test "refuses a bad row, and names its line" {
+  expect refusal(header + "Bakery,50,0\nbakery,35,1\n") == "line 3: bakery is listed twice"
+  expect refusal(header + each(",,", "\u{200f},5,0")) == "line 2: the name is blank"
+  expect refusal(header + "\"a\nb\",5,0") == "line 2: the name has a control character"
+  expect refusal(header + "X,5,-1") == "turn: must be a whole number from 0 up, on line 2"
+}
+
+test "refuses a bad cell, and names its line" {
+  row = each("X,-1,0", "X,2.5,0", "X,1000001,0", "X,5 A,0", "X,5,1.5", "X,5,x", "X,5", "X,5,0,0")
+  expect refusal(header + "Saab,5,0\n\n{row}\n").contains("line 4")
+}
+
+test "a damaged logbook is refused, or else is written so that it reads back" (
+  position: u8,
+  byte: Ascii?,
+) {
+  var bytes = copy "name,peak,turn\n\"X, \"\"Y\"\"\",70,0\n=Z,,12\n".bytes
+  at = Int(position) % bytes.size
+  if byte is some(other) { bytes[at] = other } else { bytes.truncate(at) }
+  book = parse(bytes.utf8_lossy()) catch _ { return }
+  expect parse(book.text()).entries.values() == book.entries.values()
+}
