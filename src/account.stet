@@ -3,6 +3,7 @@ import unicode
 import ./block { Phase }
 import ./circuit { Stage }
 import ./dispatcher { Dispatcher }
+import ./logbook { Finding }
 import ./street { Strain }
 import ./supply { Breach, Forecast, Limits }
 
@@ -124,6 +125,16 @@ fn why_waiting(outcome: Dispatcher, forecast: Forecast, id: Size) -> Wait {
 
   if outcome.was_stopped { return :stopped }
   if outcome.obstacle(forecast, id) is some(breach) { :no_room(breach) } else { :overlooked }
+}
+
+// What the logbook is told of each building, in the list's order.
+pub fn findings(outcome: Dispatcher) -> List<Finding> {
+  var found = List<Finding>()
+  for id, building in outcome.buildings {
+    found.push(Finding { name: building.name, peak: outcome.highest_peak(id) })
+  }
+
+  found
 }
 
 // An estimate is never passed off as the list's figure.

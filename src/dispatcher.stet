@@ -202,6 +202,9 @@ pub fn Dispatcher.stop(edit self) -> List<Event> {
 
 pub fn Dispatcher.stage_of(self, id: Size) -> Stage { @board.circuits[id].stage }
 
+// The most that the building's meter has shown in this run, over all of its starts.
+pub fn Dispatcher.highest_peak(self, id: Size) -> Amps { @surges.own_peak(@buildings[id].name) }
+
 pub fn Dispatcher.snapshot(self) -> Dispatcher { self }
 
 pub fn Dispatcher.estimate(self, id: Size) -> Int {

@@ -14,6 +14,19 @@ pub fn Logbook.peak(self, name: Str) -> Amps { @entries.get(visible_key(name))?.
 
 pub fn Logbook.turn(self, name: Str) -> Turn { @entries.get(visible_key(name))?.turn else Turn {} }
 
+// What a run found out about one of its buildings.
+pub data Finding { name: Text, peak: Amps }
+
+pub fn Logbook.after(self, findings: [Finding]) -> Logbook {
+  var entries = copy @entries
+  for finding in findings {
+    edit entry = entries.get_or_insert(visible_key(finding.name), Entry { name: finding.name })
+    entry.peak = max(entry.peak, finding.peak)
+  }
+
+  Logbook { entries }
+}
+
 data Row { name: Text, peak: Amps?, turn: Turn? }
 
 Row is csv.Csv { is_saved = true }

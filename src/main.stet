@@ -1,4 +1,4 @@
-// bring-back BLOCK --limit AMPS --imbalance AMPS
+// bring-back BLOCK --limit AMPS --imbalance AMPS [--log FILE]
 //
 // Prints its progress on standard error, and the final account on standard output.
 import cli
@@ -7,8 +7,9 @@ import sockets
 import system
 import tasks
 import ./account
-import ./block { Amps, Block, PositiveAmps }
+import ./block { Amps, BadList, Block, PositiveAmps }
 import ./crew
+import ./logbook { Logbook }
 import ./pace { Pace, Speed }
 import ./radio { Radio, Simulation }
 import ./street { Street }
@@ -27,14 +28,15 @@ data Options {
   limit: PositiveAmps,  // the most that one phase may carry
   imbalance: Amps,      // the most that one phase may be ahead of another
   speed: Speed = 1,     // run N times faster than real time
+  log: cli.File?,       // a CSV logbook of peaks and turns, kept from one outage to the next
 }
 
 Options is cli.Cli {
-  block as "BLOCK", limit as "--limit AMPS", imbalance as "--imbalance AMPS"
+  block as "BLOCK", limit as "--limit AMPS", imbalance as "--imbalance AMPS", log as "--log FILE"
 }
 
 // Returns the exit code, which is 0 only if everyone has power and the generator kept its limits.
-fn run(listed: Block, limits: Limits, speed: Speed) -> u8 {
+fn run(listed: Block, limits: Limits, speed: Speed, log: Path?, logged: Logbook) -> u8 {
   // The account of this run is written once, or else the exit code says that it was lost.
   claim before io.write_stdout(bytes) {
     any crew.restore(buildings, given, _) returned ended {
@@ -52,6 +54,16 @@ fn run(listed: Block, limits: Limits, speed: Speed) -> u8 {
     (restored, Simulation.strain())
   }
 
+  // The logbook goes first, so that it isn't held up by an account that nobody is reading.
+  var is_log_lost = false
+  if log is some(path) {
+    updated = logged.after(account.findings(outcome))
+    tasks.uncanceled(forever, () => io.save(path, updated.text())) catch e {
+      is_log_lost = true
+      _ = report(3, "the logbook couldn't be written: {e}")
+    }
+  }
+
   listing = account.of(outcome)
   text = listing.text()
     + account.load_line(outcome.board.forecast())
@@ -60,7 +72,13 @@ fn run(listed: Block, limits: Limits, speed: Speed) -> u8 {
     return report(3, "the account was lost: {e}")
   }
 
+  if is_log_lost { return 3 }
   if listing.powered.size == listed.buildings.size and strain.is_within(limits) { 0 } else { 1 }
+}
+
+fn read_logbook(path: Path) -> Logbook {
+  text = io.read_text(path) catch io.Error { reason: :missing, .. } { "" }
+  logbook.parse(text) catch e { fail BadList { reason: "{path.display()}: {e.reason}" } }
 }
 
 fn report(exit_code: u8, message: Str) -> u8 {
@@ -71,9 +89,24 @@ fn main() -> u8 {
   options = cli.read<Options>("bring-back") catch e { return cli.report(e) }
   text = io.read_text(options.block.path()) catch e { return report(2, "{e}") }
   listed = block.parse(text) catch e { return report(2, e.reason) }
+  log = options.log?.path()
+  logged = if log is some(path) {
+    read_logbook(path) catch e {
+      return match e {
+        io.Error(problem) => report(2, "{problem}")
+        BadList(problem) => report(2, problem.reason)
+      }
+    }
+  } else {
+    Logbook.new()
+  }
+
   limits = Limits { per_phase: options.limit, imbalance: options.imbalance }
-  (exit_code, received) =
-    sockets.until_signal([:int, :term, :hup], grace, () => { run(listed, limits, options.speed) })
+  (exit_code, received) = sockets.until_signal(
+    [:int, :term, :hup],
+    grace,
+    () => run(listed, limits, options.speed, log, logged),
+  )
 
   if received is some(signal) { Signals.exit_with_signal(signal) }
   exit_code

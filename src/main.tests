@@ -1,5 +1,6 @@
 // These tests run the real main on a simulated machine.
-import server/scenarios { CommandResult, run_command, start_command, wait }
+import unix
+import server/scenarios { CommandResult, read_file, run_command, start_command, wait, write_file }
 
 const header = "name,phase,amps,surge,real_amps,real_surge,fault\n"
 const usual = "block.csv --limit 100 --imbalance 60"
@@ -364,5 +365,129 @@ test "an account that can't be written exits with 3" with scenarios {
     process = start_command(usual)
     process.close_output()
     expect process.wait_for_exit(1m) == 3
+  })
+}
+
+const log_header = "name,peak,turn\n"
+const logged = "{usual} --log log.csv"
+
+fn with_log(rows: Str, log_rows: Str, scene: fn()) {
+  with_block(rows, () => {
+    write_file("log.csv", log_header + log_rows)
+    scene()
+  })
+}
+
+fn expect_log(rows: Str) { expect read_file("log.csv") == log_header + rows }
+
+test "a missing or empty logbook is begun, and changes nothing in the run" with scenarios {
+  with_block("\"Saab, Sr.\",A,10,25,10,30,\nDead,B,5,9,,,dead\n", () => {
+    if each(false, true) { write_file("log.csv", "") }
+    expect run_command(logged).stdout == run_command(usual).stdout
+    expect_log("\"Saab, Sr.\",30,0\nDead,0,0\n")
+  })
+}
+
+test "old rows keep their order, spelling and higher peaks, and new ones follow" with scenarios {
+  rows = "Aoun,A,5,10,,,\nSaab,B,5,20,,30,\nKhoury,C,5,20,,,\nRizk,A,5,15,,,\n"
+  with_log(rows, "KHOURY,35,1\nGone,70,4\nsaab\u{200f},25,\n", () => {
+    expect run_command(logged).exit_code == 0
+    expect_log("KHOURY,35,1\nGone,70,4\nsaab\u{200f},30,0\nAoun,10,0\nRizk,15,0\n")
+  })
+}
+
+test "the peak of a meter that never settled is logged" with scenarios {
+  with_block("Saab,A,10,25,10,40,flicker\n", () => {
+    expect run_command(logged).stdout.contains("no steady reading")
+    expect_log("Saab,40,0\n")
+  })
+}
+
+test "the logbook is written after a signal, with the peak of a shed building" with scenarios {
+  with_block("Garage,A,10,40,80,90,\nSaab,A,10,25,,,\n", () => {
+    process = start_command(logged)
+    wait(1s)
+    (signal, exit_code) = each((unix.SignalKind.int, 130), (:term, 143), (:hup, 129))
+    process.signal(signal)
+    expect process.wait_for_exit(1m) == exit_code
+    expect process.stderr().contains("is being opened")
+    expect_log("Garage,90,0\nSaab,0,0\n")
+  })
+}
+
+test "the logbook is written even if the account is lost" with scenarios {
+  with_block("Saab,A,10,25,,,\n", () => {
+    process = start_command(logged)
+    process.close_output()
+    expect process.wait_for_exit(1m) == 3
+    expect_log("Saab,25,0\n")
+  })
+}
+
+test "a bad logbook is refused before any switch moves, and left untouched" with scenarios {
+  with_list("name,phase,amps,surge\nBakery,A,10,30\n", () => {
+    (contents, message) = each(
+      (log_header + "Bakery,50,0\nbakery,35,1\n", "log.csv: line 3: bakery is listed twice"),
+      ("name,peak\nBakery,50\n", `log.csv: there's no "turn" column`),
+    )
+
+    write_file("log.csv", contents)
+    expect run_command("block.csv --limit 80 --imbalance 80 --speed 10 --log log.csv")
+      == CommandResult { exit_code: 2, stderr: "bring-back: {message}\n" }
+    expect read_file("log.csv") == contents
+  })
+}
+
+test "a logbook that can't be read isn't taken for an empty one" with scenarios {
+  with_block("Saab,A,10,25,,,\n", () => {
+    latin = concat([log_header, "Caf", [u8(0xe9)], ",50,0\n"])
+    write_file("log.csv", latin)
+    result = run_command(logged)
+    expect result.exit_code == 2 and result.stdout == "" and result.stderr.contains("log.csv")
+    expect scenarios.read_file_bytes("log.csv") == latin
+  })
+}
+
+test "a refused list begins no logbook, and the list can't be its own logbook" with scenarios {
+  with_block("Saab,A,10,25,,,\n", () => {
+    expect run_command("x --limit 1 --imbalance 1 --log log.csv").exit_code == 2
+    expect read_file("log.csv") is none
+    expect run_command("{usual} --log block.csv").exit_code == 2
+    expect read_file("block.csv") == header + "Saab,A,10,25,,,\n"
+  })
+}
+
+test "a logbook in a missing folder exits with 3, after the account" with scenarios {
+  with_list("name,phase,amps,surge\nBakery,A,10,30\n", () => {
+    result = run_command("block.csv --limit 80 --imbalance 80 --speed 10 --log nowhere/log.csv")
+    expect result.exit_code == 3 and result.stderr.contains("nowhere/log.csv")
+    expect result.stdout == """
+      Has power (1)
+        Bakery  A  draws 10 A
+
+      Load now: 10 A on A, 0 A on B, 0 A on C
+      Simulated peaks: 30 A on A, 0 A on B, 0 A on C; widest gap 30 A
+
+      """
+    expect read_file("nowhere/log.csv") is none
+  })
+}
+
+test "a full disk leaves the old logbook, and says so even after a signal" with scenarios {
+  with_log("Saab,A,10,25,,,\n", "Saab,20,0\n", () => {
+    scenarios.set_disk_fault(:full)
+    process = start_command(logged)
+    is_stopped = each(false, true)
+    wait(1s)
+    if is_stopped { process.signal(:int) }
+    expect process.wait_for_exit(1m) == if is_stopped { 130 } else { 3 }
+    expect process.stdout().starts_with("Has power (1)") and process.stderr().contains("log.csv")
+    expect_log("Saab,20,0\n")
+  })
+}
+
+test "a kill, a power cut or a failing disk leaves the old logbook or the new one" with scenarios {
+  with_log("Saab,A,10,25,,,\nKhoury,B,5,9,,,\n", "Gone,70,4\nSaab,20,0\n", () => {
+    scenarios.check_all_or_nothing("{logged} --speed 10")
   })
 }
