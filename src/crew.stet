@@ -5,6 +5,7 @@ import tasks
 import ./block { Amps, Building, PositiveAmps }
 import ./circuit { News, Stage }
 import ./dispatcher { Dispatcher, Event }
+import ./logbook { Logbook }
 import ./pace { Pace }
 import ./progress
 import ./supply { Limits }
@@ -24,11 +25,16 @@ shared port Desk = Dispatcher { begin, hear, stop, stage_of, is_finished, snapsh
 
 // Reconnects all the buildings that it can, and returns how things stand at the end. A cancel
 // doesn't interrupt the buildings' tasks, which would leave switches in unknown positions.
-pub fn restore(buildings: [Building], limits: Limits, pace: Pace) -> Dispatcher {
+pub fn restore(
+  buildings: [Building],
+  limits: Limits,
+  pace: Pace,
+  logged: Logbook = Logbook.new(),
+) -> Dispatcher {
   // Nothing else brings news, so `attend`'s claims cover all of it.
   claim never uses Desk.hear except [attend]
 
-  with Desk = Dispatcher.new(buildings, limits) {
+  with Desk = Dispatcher.new(buildings, limits, logged) {
     announce(Desk.begin(), pace)
     tasks.cancel_when(
       () => tasks.uncanceled(forever, () => {

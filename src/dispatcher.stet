@@ -3,6 +3,7 @@
 import ./block { Amps, Building, Phase }
 import ./board { Board }
 import ./circuit { Circuit, News, Stage }
+import ./logbook { Logbook }
 import ./supply { Breach, Forecast, Limits, Loads }
 import ./surges { Surges }
 
@@ -18,7 +19,8 @@ pub type Dispatcher {
   pub readonly buildings: List<Building>,
   pub readonly board: Board,
   queue: List<Size>,  // Every building's id, in the order that they should start.
-  surges: Surges,
+  surges: Surges,     // What this run's meters have shown.
+  floors: List<Int>,  // The least that each estimate may be, going by the logbook.
   pub readonly was_stopped: Bool = false,
 }
   claim @board.circuits.size == @buildings.size
@@ -118,13 +120,23 @@ spec fn Dispatcher.has_only_cleared(self, before: Dispatcher) -> Bool {
 }
 
 // Within a priority the largest surges go first, while there's still room for them.
-pub fn Dispatcher.new(buildings: [Building], limits: Limits) -> Dispatcher {
+pub fn Dispatcher.new(
+  buildings: [Building],
+  limits: Limits,
+  logged: Logbook = Logbook.new(),
+) -> Dispatcher {
   claim result.buildings == buildings and result.board.limits == limits and not result.was_stopped
   claim every circuit in result.board.circuits { circuit.stage is :waiting }
 
   var queue = List.filled_by(buildings.size, id => Size(id))
   queue.sort_by(id => (Int(buildings[id].priority), -buildings[id].surge))
-  Dispatcher { buildings, board: Board.new(buildings, limits), queue, surges: Surges.new() }
+  Dispatcher {
+    buildings,
+    board: Board.new(buildings, limits),
+    queue,
+    surges: Surges.new(),
+    floors: surges.floors(buildings, logged),
+  }
 }
 
 pub fn Dispatcher.begin(edit self) -> List<Event> {
@@ -210,7 +222,7 @@ pub fn Dispatcher.snapshot(self) -> Dispatcher { self }
 pub fn Dispatcher.estimate(self, id: Size) -> Int {
   require id < @buildings.size
   claim never panics
-  claim result == @surges.estimate(@buildings[id])
+  claim result == max(@floors[id], @surges.estimate(@buildings[id]))
   claim result >= @surges.own_peak(@buildings[id].name)
 
   // One building alone never takes another's estimate above twice its listed surge.
@@ -218,7 +230,7 @@ pub fn Dispatcher.estimate(self, id: Size) -> Int {
     or result == @surges.own_peak(@buildings[id].name)
     or @has_two_outliers(@buildings[id].kind)
 
-  @surges.estimate(@buildings[id])
+  max(@floors[id], @surges.estimate(@buildings[id]))
 }
 
 // Returns the limit that stops a waiting building from starting, if there is one.

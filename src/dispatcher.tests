@@ -156,3 +156,72 @@ test "a building that was opened again gets another turn, by what it really drew
   expect closed(dispatcher.hear(1, :found_open)) == ""
   expect dispatcher.settle(0, 30, 5) == "y 45"
 }
+
+fn log_of(rows: Str) -> Logbook { logbook.parse("name,peak,turn\n{rows}") }
+
+const roomy = Limits { per_phase: 1000, imbalance: 1000 }
+
+test "the first of a kind starts alone, whatever the logbook holds" {
+  buildings = [homes("x", :a), homes("y", :b), homes("z", :c)]
+  var dispatcher = Dispatcher.new(buildings, roomy, log_of("x,30,\ny,25,"))
+  expect closed(dispatcher.begin()) == "x 30"
+  expect dispatcher.settle(0, 20, 10) == "y 25, z 30"
+}
+
+test "a logged outlier and one of this run aren't taken for two" {
+  buildings = [homes("x", :a), homes("y", :b), homes("z", :c)]
+  var dispatcher = Dispatcher.new(buildings, roomy, log_of("y,100,"))
+  expect closed(dispatcher.begin()) == "x 40"
+  expect dispatcher.settle(0, 100, 10) == "y 100, z 40"
+}
+
+type Surge = Int where 1 <= it <= 40
+type Peak = Int where 0 <= it <= 130
+
+data Sample { surge: Surge, is_shop: Bool, logged: Peak?, today: Peak }
+
+// The rule in its owner's words, for whichever peaks are given.
+fn plain_scaled(samples: [Sample], of: Sample, peak: fn(Int) -> Int) -> Int {
+  var shares: List<Int> = [0, 0]
+  for at, other in samples {
+    if other.is_shop == of.is_shop { shares.push((100 * peak(at)).ceil_div(other.surge)) }
+  }
+
+  worst_first = shares.sorted().reversed()
+  (of.surge * max(100, max(min(worst_first[0], 200), worst_first[1]))).ceil_div(100)
+}
+
+fn plain_estimate(samples: [Sample], id: Int, shown: [Int]) -> Int {
+  logged = samples.map(sample => Int(sample.logged else 0))
+  floor = if logged[id] > 0 {
+    logged[id]
+  } else {
+    plain_scaled(samples, samples[id], at => logged[at])
+  }
+
+  max(floor, max(shown[id], plain_scaled(samples, samples[id], at => shown[at])))
+}
+
+test "with any logbook, estimates agree with a plain model after each start" (
+  samples: List<Sample>,
+) {
+  var buildings = List<Building>(), rows = "not in the list,900,\n"
+  for id, sample in samples {
+    buildings.push(Building { ..listed("b{id}", :a, 1, sample.surge), kind: "{sample.is_shop}" })
+    if sample.logged is some(peak) { rows += "B{id},{peak},\n" }
+  }
+
+  limits = Limits { per_phase: 1_000_000, imbalance: 1_000_000 }
+  var dispatcher = Dispatcher.new(buildings, limits, log_of(rows))
+  var shown = List.filled(samples.size, 0)
+  _ = dispatcher.begin()
+  loop {
+    for id in 0..samples.size {
+      expect dispatcher.estimate(id) == plain_estimate(samples, id, shown)
+    }
+
+    next = dispatcher.board.circuits.find_where(each => each.stage is :closing) else break
+    _ = dispatcher.settle(next, samples[next].today, 0)
+    shown[next] = samples[next].today
+  }
+}

@@ -39,7 +39,7 @@ Options is cli.Cli {
 fn run(listed: Block, limits: Limits, speed: Speed, log: Path?, logged: Logbook) -> u8 {
   // The account of this run is written once, or else the exit code says that it was lost.
   claim before io.write_stdout(bytes) {
-    any crew.restore(buildings, given, _) returned ended {
+    any crew.restore(buildings, given, _, _) returned ended {
       buildings == listed.buildings
         and given == limits
         and bytes.starts_with(account.of(ended).text())
@@ -50,7 +50,10 @@ fn run(listed: Block, limits: Limits, speed: Speed, log: Path?, logged: Logbook)
 
   pace = Pace.new(speed)
   (outcome, strain) = with Simulation = Street.new(listed.realities) {
-    restored = with Switches = (Radio { pace }) { crew.restore(listed.buildings, limits, pace) }
+    restored = with Switches = (Radio { pace }) {
+      crew.restore(listed.buildings, limits, pace, logged)
+    }
+
     (restored, Simulation.strain())
   }
 

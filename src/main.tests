@@ -491,3 +491,92 @@ test "a kill, a power cut or a failing disk leaves the old logbook or the new on
     scenarios.check_all_or_nothing("{logged} --speed 10")
   })
 }
+
+fn expect_run(command: Str, exit_code: u8, printed: Str) {
+  result = run_command("{command} --speed 10 --log log.csv")
+  expect result.stdout == printed
+  expect result.exit_code == exit_code
+}
+
+test "a wrong list strains the generator in only the first outage" with scenarios {
+  list = """
+    name,phase,amps,surge,kind,real_surge
+    Bakery,A,10,30,shop,50
+    Water pumps,A,10,30,pumps,60
+    """
+  with_list(list, () => {
+    expect_run("block.csv --limit 80 --imbalance 80", 1, """
+      Has power (2)
+        Bakery       A  draws 10 A
+        Water pumps  A  draws 10 A
+
+      Load now: 20 A on A, 0 A on B, 0 A on C
+      Simulated peaks: 110 A on A, 0 A on B, 0 A on C; widest gap 110 A
+      WARNING: the generator went past its limits, as the estimates were too low
+
+      """)
+    expect_run("block.csv --limit 80 --imbalance 80", 0, """
+      Has power (2)
+        Bakery       A  draws 10 A
+        Water pumps  A  draws 10 A
+
+      Load now: 20 A on A, 0 A on B, 0 A on C
+      Simulated peaks: 70 A on A, 0 A on B, 0 A on C; widest gap 70 A
+
+      """)
+    expect_log("Bakery,50,0\nWater pumps,60,0\n")
+  })
+}
+
+test "only a building with no logged peak goes by its kind's, in today's list" with scenarios {
+  list = """
+    name,phase,amps,surge,kind
+    Bakery,A,10,30,shop
+    Grocer,A,10,30,shop
+    Kiosk,A,1,2,shop
+    """
+  with_list(list, () => {
+    write_file("log.csv", log_header + "Kiosk,12,0\nButcher,90,0\nBakery,25,0\n")
+    expect_run("block.csv --limit 55 --imbalance 55", 1, """
+      Has power (2)
+        Bakery  A  draws 10 A
+        Kiosk   A  draws 1 A
+
+      Left off (1)
+        Grocer  A  with its 60 A surge (listed as 30 A), phase A could reach 71 A (limit 55)
+
+      Load now: 11 A on A, 0 A on B, 0 A on C
+      Simulated peaks: 30 A on A, 0 A on B, 0 A on C; widest gap 30 A
+
+      """)
+
+    write_file(
+      "other.csv",
+      """
+        name,phase,amps,surge,kind,priority
+        Clinic,A,70,75,clinic,high
+        Kiosk,A,1,2,shop,
+        Butcher,A,10,30,shop,
+        """,
+    )
+    expect_run("other.csv --limit 80 --imbalance 80", 1, """
+      Has power (1)
+        Clinic  A  draws 70 A
+
+      Left off (2)
+        Kiosk    A  with its 12 A surge (listed as 2 A), phase A could reach 82 A (limit 80)
+        Butcher  A  with its 90 A surge (listed as 30 A), phase A could reach 160 A (limit 80)
+
+      Load now: 70 A on A, 0 A on B, 0 A on C
+      Simulated peaks: 75 A on A, 0 A on B, 0 A on C; widest gap 75 A
+
+      """)
+  })
+}
+
+test "an estimate is never logged as a peak" with scenarios {
+  with_log("Saab,A,10,20,,,\nAoun,B,10,20,,,\nBlind,C,5,9,,,no_meter\n", "Saab,40,0\n", () => {
+    expect run_command(logged).stderr.contains("Aoun (40 A on B)")
+    expect_log("Saab,40,0\nAoun,20,0\nBlind,0,0\n")
+  })
+}

@@ -1,5 +1,6 @@
 // Revises the listed surges by what the meters have shown for each kind of building.
 import ./block { Amps, Building }
+import ./logbook { Logbook }
 
 // One meter can't tell an odd building from a mislisted kind, so it takes two to go above this.
 const max_from_one = 200
@@ -129,6 +130,21 @@ pub fn Surges.learn(edit self, building: Building, peak: Amps) {
 
   @record_peak(building.name, peak)
   @by_kind.get_or_insert(building.kind, Lesson {}).add(building.name, share_of(building, peak))
+}
+
+// The floor that the logbook puts under each building's estimate. Only one that has no logged peak
+// of its own goes by its kind's.
+pub fn floors(buildings: [Building], logged: Logbook) -> List<Int> {
+  var past = Surges.new()
+  for building in buildings {
+    peak = logged.peak(building.name)
+    if peak > 0 { past.learn(building, peak) }
+  }
+
+  buildings.map(building => {
+    peak = logged.peak(building.name)
+    if peak > 0 { Int(peak) } else { past.estimate(building) }
+  })
 }
 
 // What it settles at makes no difference, since all of its kind may have outgrown the list.
