@@ -1,7 +1,10 @@
 # Notes
 
 ## Open questions
-None.
+- Should whoever has been dark longest go first? Everyone who's left off gets the same turn, so
+  they tie, and the listed surge decides. If there's room for fewer than half, some are still always
+  dark: with room for one of four homes, the two largest alternate and the other two never get
+  power. The program follows the rule as written.
 
 ## Rules that must always hold
 1. A switch closes only if the predicted load, surges included, fits its phase's limit.

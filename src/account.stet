@@ -129,9 +129,12 @@ fn why_waiting(outcome: Dispatcher, forecast: Forecast, id: Size) -> Wait {
 
 // What the logbook is told of each building, in the list's order.
 pub fn findings(outcome: Dispatcher) -> List<Finding> {
+  forecast = outcome.board.forecast()
   var found = List<Finding>()
   for id, building in outcome.buildings {
-    found.push(Finding { name: building.name, peak: outcome.highest_peak(id) })
+    lacked_room =
+      outcome.stage_of(id) is :waiting and why_waiting(outcome, forecast, id) is :no_room(_)
+    found.push(Finding { name: building.name, peak: outcome.highest_peak(id), lacked_room })
   }
 
   found

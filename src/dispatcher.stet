@@ -119,7 +119,8 @@ spec fn Dispatcher.has_only_cleared(self, before: Dispatcher) -> Bool {
     and every id in 0..@buildings.size { @is_same_or_cleared(before, id) }
 }
 
-// Within a priority the largest surges go first, while there's still room for them.
+// Within a priority, whoever was dark most recently goes first. After that the largest surges do,
+// while there's still room for them.
 pub fn Dispatcher.new(
   buildings: [Building],
   limits: Limits,
@@ -128,8 +129,18 @@ pub fn Dispatcher.new(
   claim result.buildings == buildings and result.board.limits == limits and not result.was_stopped
   claim every circuit in result.board.circuits { circuit.stage is :waiting }
 
+  turns = buildings.map(building => logged.turn(building.name))
   var queue = List.filled_by(buildings.size, id => Size(id))
-  queue.sort_by(id => (Int(buildings[id].priority), -buildings[id].surge))
+  queue.sort_with((id, other) => {
+    if buildings[id].priority != buildings[other].priority {
+      Int(buildings[id].priority) < Int(buildings[other].priority)
+    } else if turns[id] != turns[other] {
+      turns[id].is_above(turns[other])
+    } else {
+      buildings[id].surge > buildings[other].surge
+    }
+  })
+
   Dispatcher {
     buildings,
     board: Board.new(buildings, limits),

@@ -225,3 +225,20 @@ test "with any logbook, estimates agree with a plain model after each start" (
     shown[next] = samples[next].today
   }
 }
+
+type Small = Int where 1 <= it <= 3
+
+test "the order is by priority, then turn, then listed surge, then the list" (
+  samples: List<(block.Priority, Small, Small, Peak)>,
+) {
+  var buildings = List<Building>(), rows = "", keys = List<(Int, Int, Int, Int)>()
+  for id, (priority, tens, surge, peak) in samples {
+    turn = 5 * (tens - 1)
+    buildings.push(Building { ..listed("{id}", :a, 1, surge), priority })
+    rows += "{id},{peak},{turn}\n"
+    keys.push((Int(priority), -turn, -surge, id))
+  }
+
+  queue = Dispatcher.new(buildings, roomy, log_of(rows)).queue
+  expect queue.map(id => Int(id)) == keys.sorted().map(key => key.3)
+}

@@ -15,16 +15,27 @@ pub fn Logbook.peak(self, name: Str) -> Amps { @entries.get(visible_key(name))?.
 pub fn Logbook.turn(self, name: Str) -> Turn { @entries.get(visible_key(name))?.turn else Turn {} }
 
 // What a run found out about one of its buildings.
-pub data Finding { name: Text, peak: Amps }
+pub data Finding { name: Text, peak: Amps, lacked_room: Bool }
 
 pub fn Logbook.after(self, findings: [Finding]) -> Logbook {
+  new_turn = @highest_turn().next()
   var entries = copy @entries
   for finding in findings {
     edit entry = entries.get_or_insert(visible_key(finding.name), Entry { name: finding.name })
     entry.peak = max(entry.peak, finding.peak)
+    if finding.lacked_room { entry.turn = new_turn }
   }
 
   Logbook { entries }
+}
+
+fn Logbook.highest_turn(self) -> Turn {
+  var highest = Turn {}
+  for _, entry in @entries {
+    if entry.turn.is_above(highest) { highest = entry.turn }
+  }
+
+  highest
 }
 
 data Row { name: Text, peak: Amps?, turn: Turn? }

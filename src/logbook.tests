@@ -58,3 +58,17 @@ test "a damaged logbook is refused, or else is written so that it reads back" (
   book = parse(bytes.utf8_lossy()) catch _ { return }
   expect parse(book.text()).entries.values() == book.entries.values()
 }
+
+test "there's always a turn above the highest" {
+  book = parse(header + "Gone,0,{Int.max_value()}\nSaab,0,9\n")
+  expect book.after([Finding { name: "Saab", peak: 0, lacked_room: true }]).text()
+    == header + "Gone,0,9223372036854775807\nSaab,0,9223372036854775808\n"
+}
+
+test "any name that a list may have reads back, with its peak and turn" (name: Text, peak: Amps) {
+  cell = name.replace("\"", "\"\"")
+  listed = block.parse("name,phase,amps,surge\n\"{cell}\",A,1,1") catch _ { return }
+  book = Logbook.new().after([Finding { name: listed.buildings[0].name, peak, lacked_room: true }])
+  expect parse(book.text()).entries.values()
+    == [Entry { name: listed.buildings[0].name, peak, turn: Turn {}.next() }]
+}

@@ -571,6 +571,7 @@ test "only a building with no logged peak goes by its kind's, in today's list" w
       Simulated peaks: 75 A on A, 0 A on B, 0 A on C; widest gap 75 A
 
       """)
+    expect_log("Kiosk,12,2\nButcher,90,2\nBakery,30,0\nGrocer,0,1\nClinic,75,0\n")
   })
 }
 
@@ -578,5 +579,80 @@ test "an estimate is never logged as a peak" with scenarios {
   with_log("Saab,A,10,20,,,\nAoun,B,10,20,,,\nBlind,C,5,9,,,no_meter\n", "Saab,40,0\n", () => {
     expect run_command(logged).stderr.contains("Aoun (40 A on B)")
     expect_log("Saab,40,0\nAoun,20,0\nBlind,0,0\n")
+  })
+}
+
+test "whoever was dark most recently goes first, within their priority" with scenarios {
+  list = """
+    name,phase,amps,surge,priority
+    Khoury,A,30,40,
+    Haddad,A,30,40,
+    Saab,A,30,40,
+    Garage,A,30,40,low
+    """
+  with_list(list, () => {
+    write_file("log.csv", log_header + "SAAB,,2\nKhoury,40,1\nGarage,0,5\n")
+    expect_run("block.csv --limit 75 --imbalance 75", 1, """
+      Has power (2)
+        Khoury  A  draws 30 A
+        Saab    A  draws 30 A
+
+      Left off (2)
+        Haddad  A  with its 40 A surge, phase A could reach 100 A (limit 75)
+        Garage  A  with its 40 A surge, phase A could reach 100 A (limit 75)
+
+      Load now: 60 A on A, 0 A on B, 0 A on C
+      Simulated peaks: 70 A on A, 0 A on B, 0 A on C; widest gap 70 A
+
+      """)
+    expect_log("SAAB,40,2\nKhoury,40,1\nGarage,0,6\nHaddad,0,6\n")
+    expect_run("block.csv --limit 75 --imbalance 75", 1, """
+      Has power (2)
+        Haddad  A  draws 30 A
+        Saab    A  draws 30 A
+
+      Left off (2)
+        Khoury  A  with its 40 A surge, phase A could reach 100 A (limit 75)
+        Garage  A  with its 40 A surge, phase A could reach 100 A (limit 75)
+
+      Load now: 60 A on A, 0 A on B, 0 A on C
+      Simulated peaks: 70 A on A, 0 A on B, 0 A on C; widest gap 70 A
+
+      """)
+    expect_log("SAAB,40,2\nKhoury,40,7\nGarage,0,7\nHaddad,40,6\n")
+  })
+}
+
+test "only a lack of room earns a turn, above even that of an unlisted building" with scenarios {
+  rows = """
+    Tower,A,60,101,,,
+    Garage,A,10,40,80,90,
+    Stuck,C,5,5,,,jammed
+    Mute,C,5,5,,,mute
+    Saab,B,10,25,,,lost_order
+    """
+  with_log(rows, "Gone,0,8\nStuck,0,1\nMute,0,2\nSaab,0,3\n", () => {
+    expect run_command(logged).exit_code == 1
+    expect_log("Gone,0,8\nStuck,0,1\nMute,0,2\nSaab,25,3\nTower,0,9\nGarage,90,9\n")
+  })
+}
+
+test "a stopped run changes no turn, even of a building that could never fit" with scenarios {
+  with_log("Saab,A,10,50,,,\nKhoury,A,10,40,,,\nTower,A,60,101,,,\n", "Tower,0,3\n", () => {
+    process = start_command(logged)
+    wait(1s)
+    process.signal(:int)
+    expect process.wait_for_exit(1m) == 130
+    expect_log("Tower,0,3\nSaab,50,0\nKhoury,0,0\n")
+  })
+}
+
+// NOTES.md asks the owner about this: all who are dark tie, so the two smallest never get a turn.
+test "with room for only one of four homes, the two largest take turns" with scenarios {
+  var rows = ""
+  for id in 0..4 { rows += "<{id}>,A,50,{50 + id},,,\n" }
+  with_block(rows, () => {
+    lit = List.filled_by(8, _ => "{run_command(logged).stdout.lines()[1][2..5]}")
+    expect lit == ["<3>", "<2>", "<3>", "<2>", "<3>", "<2>", "<3>", "<2>"]
   })
 }

@@ -6,6 +6,10 @@ import system
 // The operator may write any number, and there has to be one more than that. So it isn't an Int.
 pub data Turn { number: Nat = Nat.zero() }
 
+pub fn Turn.is_above(self, other: Turn) -> Bool { @number.compare(other.number) > 0 }
+
+pub fn Turn.next(self) -> Turn { Turn { number: @number.add(Nat.from_u64(1)) } }
+
 pub Turn is Shown {
   fn text(self) -> Text { @number.decimal() }
 }
