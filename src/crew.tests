@@ -417,10 +417,34 @@ test "over any link, with any list and a stop at any time, the rules hold" (
     Switches.expect_beliefs_true(outcome, listed)
     if is_list_true { expect Switches.street.strain().is_within(limits) }
     for id, peak in Switches.peaks_shown { expect outcome.estimate(id) >= peak }
+    for id in 0..samples.size {
+      expect outcome.highest_peak(id) == (Switches.peaks_shown.get(id) else 0)
+    }
+
     for id, each in outcome.board.circuits {
       if each.stage is :waiting and not outcome.was_stopped {
         expect not has_room(outcome, limits, each.phase, outcome.estimate(id))
       }
+    }
+  }
+}
+
+test "a second outage is safe, however wrong the list's surges, once each has been logged" (
+  samples: List<(Sample, Tens)>,
+) {
+  var listed = block_of(samples.map(((sample, _)) => sample))
+  var rows = "name,peak,turn\n"
+  for id, (_, size) in samples {
+    listed.realities[id] = enlarged(listed.realities[id], size)
+    rows += "{id},{listed.realities[id].surge},{size}\n"
+  }
+
+  limits = Limits { per_phase: 200, imbalance: 100 }
+  with Switches = wire_to(listed) {
+    outcome = restore(listed.buildings, limits, Pace.new(1), logbook.parse(rows))
+    expect Switches.street.strain().is_within(limits)
+    for id, each in outcome.board.circuits {
+      expect each.attempts == 0 or each.predicted >= listed.realities[id].surge
     }
   }
 }

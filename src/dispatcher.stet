@@ -21,6 +21,7 @@ pub type Dispatcher {
   queue: List<Size>,  // Every building's id, in the order that they should start.
   surges: Surges,     // What this run's meters have shown.
   floors: List<Int>,  // The least that each estimate may be, going by the logbook.
+  logged: ProofOnly<Logbook>,
   pub readonly was_stopped: Bool = false,
 }
   claim @board.circuits.size == @buildings.size
@@ -30,10 +31,13 @@ pub type Dispatcher {
     circuit.stage is :waiting or circuit.predicted >= @buildings[id].surge
   }
   claim @surges.is_backed_by(@buildings)
+  claim surges.are_floors(@floors, @buildings, @logged)
   claim every id in @queue { id < @buildings.size }
   claim every id in 0..@buildings.size { @queue.has(id) }
   claim every pub method {
     @buildings == old @buildings
+      and @floors == old @floors
+      and identical(@logged, old @logged)
       and @board.limits == old @board.limits
       and (@was_stopped or not old @was_stopped)
   }
@@ -127,6 +131,7 @@ pub fn Dispatcher.new(
   logged: Logbook = Logbook.new(),
 ) -> Dispatcher {
   claim result.buildings == buildings and result.board.limits == limits and not result.was_stopped
+  claim identical(result.logged, logged)
   claim every circuit in result.board.circuits { circuit.stage is :waiting }
 
   turns = buildings.map(building => logged.turn(building.name))
@@ -147,6 +152,7 @@ pub fn Dispatcher.new(
     queue,
     surges: Surges.new(),
     floors: surges.floors(buildings, logged),
+    logged: proof_only(logged),
   }
 }
 
@@ -235,13 +241,22 @@ pub fn Dispatcher.estimate(self, id: Size) -> Int {
   claim never panics
   claim result == max(@floors[id], @surges.estimate(@buildings[id]))
   claim result >= @surges.own_peak(@buildings[id].name)
+  claim result >= @logged.peak(@buildings[id].name)
 
   // One building alone never takes another's estimate above twice its listed surge.
   claim result <= 2 * @buildings[id].surge
     or result == @surges.own_peak(@buildings[id].name)
+    or result == @logged.peak(@buildings[id].name)
+    or @has_two_outliers(@buildings[id].kind)
+    or (@logged.peak(@buildings[id].name) == 0
+      and surges.has_two_logged_outliers(@buildings, @logged, @buildings[id].kind))
+
+  from_meters = @surges.estimate(@buildings[id])
+  prove from_meters <= 2 * @buildings[id].surge
+    or from_meters == @surges.own_peak(@buildings[id].name)
     or @has_two_outliers(@buildings[id].kind)
 
-  max(@floors[id], @surges.estimate(@buildings[id]))
+  max(@floors[id], from_meters)
 }
 
 // Returns the limit that stops a waiting building from starting, if there is one.

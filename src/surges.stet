@@ -132,11 +132,41 @@ pub fn Surges.learn(edit self, building: Building, peak: Amps) {
   @by_kind.get_or_insert(building.kind, Lesson {}).add(building.name, share_of(building, peak))
 }
 
+// Two buildings of this kind each have a logged peak of more than twice their listed surge.
+pub spec fn has_two_logged_outliers(buildings: [Building], logged: Logbook, kind: Str) -> Bool {
+  any first in buildings {
+    first.kind == kind and logged.peak(first.name) > 2 * first.surge and any second in buildings {
+      second.kind == kind
+        and logged.peak(second.name) > 2 * second.surge
+        and second.name != first.name
+    }
+  }
+}
+
+// A building's own record is its floor, whatever others have done. Without one, it takes two odd
+// buildings to more than double its listed surge.
+pub spec fn are_floors(floors: [Int], buildings: [Building], logged: Logbook) -> Bool {
+  floors.size == buildings.size and every id, building in buildings {
+    if logged.peak(building.name) > 0 {
+      floors[id] == logged.peak(building.name)
+    } else {
+      floors[id] >= building.surge
+        and (floors[id] <= 2 * building.surge
+          or has_two_logged_outliers(buildings, logged, building.kind))
+    }
+  }
+}
+
 // The floor that the logbook puts under each building's estimate. Only one that has no logged peak
 // of its own goes by its kind's.
 pub fn floors(buildings: [Building], logged: Logbook) -> List<Int> {
+  claim are_floors(result, buildings, logged)
+
   var past = Surges.new()
   for building in buildings {
+    invariant past.is_backed_by(buildings)
+    invariant every name: Text { past.own_peak(name) <= logged.peak(name) }
+
     peak = logged.peak(building.name)
     if peak > 0 { past.learn(building, peak) }
   }
