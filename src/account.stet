@@ -129,6 +129,18 @@ fn why_waiting(outcome: Dispatcher, forecast: Forecast, id: Size) -> Wait {
 
 // What the logbook is told of each building, in the list's order.
 pub fn findings(outcome: Dispatcher) -> List<Finding> {
+  // This comes before the account, which a panic would lose.
+  claim never panics except [supply.Loads.plus]
+  claim result.size == outcome.buildings.size
+  claim every id, finding in result {
+    finding.name == outcome.buildings[id].name
+      and finding.peak == outcome.highest_peak(id)
+      and finding.lacked_room
+        == (outcome.stage_of(id) is :waiting
+          and not outcome.was_stopped
+          and not outcome.could_start(id))
+  }
+
   forecast = outcome.board.forecast()
   var found = List<Finding>()
   for id, building in outcome.buildings {

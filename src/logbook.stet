@@ -18,6 +18,26 @@ pub fn Logbook.turn(self, name: Str) -> Turn { @entries.get(visible_key(name))?.
 pub data Finding { name: Text, peak: Amps, lacked_room: Bool }
 
 pub fn Logbook.after(self, findings: [Finding]) -> Logbook {
+  // No peak is lost or lowered, and none rises except to what its own building was found to draw.
+  claim every name: Text { result.peak(name) >= @peak(name) }
+  claim every finding in findings { result.peak(finding.name) >= finding.peak }
+  claim every name: Text {
+    result.peak(name) == @peak(name) or any finding in findings {
+      visible_key(finding.name) == visible_key(name) and finding.peak == result.peak(name)
+    }
+  }
+
+  // Whoever lacked room goes ahead of every turn that was logged, and every other turn stays.
+  claim every finding in findings {
+    not finding.lacked_room or every name: Text { result.turn(finding.name).is_above(@turn(name)) }
+  }
+
+  claim every name: Text {
+    result.turn(name) == @turn(name) or any finding in findings {
+      visible_key(finding.name) == visible_key(name) and finding.lacked_room
+    }
+  }
+
   new_turn = @highest_turn().next()
   var entries = copy @entries
   for finding in findings {
@@ -30,6 +50,8 @@ pub fn Logbook.after(self, findings: [Finding]) -> Logbook {
 }
 
 fn Logbook.highest_turn(self) -> Turn {
+  claim every _, entry in @entries { not entry.turn.is_above(result) }
+
   var highest = Turn {}
   for _, entry in @entries {
     if entry.turn.is_above(highest) { highest = entry.turn }

@@ -19,6 +19,17 @@ import ./switches { Switches }
 // Nothing else can reach a switch, so `attend`'s claim covers every order.
 claim never uses Switches except [crew.attend]
 
+// A file is only ever replaced whole, and only by `run`.
+claim never uses files except [files.read, io.save]
+claim never uses io.save except [run]
+
+// A run goes by the logbook that it will replace.
+claim before run(_, _, _, log, logged) {
+  if log is some(path) {
+    last read_logbook(path) returned book and identical(book, logged)
+  }
+}
+
 // After a signal, this is long enough to see out a switch and a meter that both keep silent.
 const grace = 2m
 
@@ -47,6 +58,19 @@ fn run(listed: Block, limits: Limits, speed: Speed, log: Path?, logged: Logbook)
   }
 
   claim io.write_stdout.calls.size == 1 and (result == 3 or io.write_stdout returned _)
+
+  // The old logbook is saved with this run's findings, or else the exit code says that it wasn't.
+  claim before io.save(path, bytes, _) {
+    log == path and any crew.restore(_, _, _, given) returned ended {
+      identical(given, logged) and bytes == logged.after(account.findings(ended)).text()
+    }
+  }
+
+  claim if log is none {
+    io.save never called
+  } else {
+    io.save.calls.size == 1 and (result == 3 or io.save returned _)
+  }
 
   pace = Pace.new(speed)
   (outcome, strain) = with Simulation = Street.new(listed.realities) {
@@ -80,6 +104,12 @@ fn run(listed: Block, limits: Limits, speed: Speed, log: Path?, logged: Logbook)
 }
 
 fn read_logbook(path: Path) -> Logbook {
+  // One that can't be read is never taken for empty, since its peaks would then be saved over.
+  claim before logbook.parse(text) {
+    (last io.read_text(path, _) returned contents and contents == text)
+      or io.read_text(path, _) failed io.Error { reason: :missing, .. }
+  }
+
   text = io.read_text(path) catch io.Error { reason: :missing, .. } { "" }
   logbook.parse(text) catch e { fail BadList { reason: "{path.display()}: {e.reason}" } }
 }

@@ -8,7 +8,11 @@ pub data Turn { number: Nat = Nat.zero() }
 
 pub fn Turn.is_above(self, other: Turn) -> Bool { @number.compare(other.number) > 0 }
 
-pub fn Turn.next(self) -> Turn { Turn { number: @number.add(Nat.from_u64(1)) } }
+pub fn Turn.next(self) -> Turn {
+  claim result.number.value() == @number.value() + 1
+
+  Turn { number: @number.add(Nat.from_u64(1)) }
+}
 
 pub Turn is Shown {
   fn text(self) -> Text { @number.decimal() }
