@@ -2,6 +2,7 @@
 # Runs the built program, $PROGRAM, on the example and on a very large block, in an empty folder.
 set -eu
 example="$(dirname "$0")/../examples/mar-mikhael.csv"
+outgrown="$(dirname "$0")/../examples/outgrown.csv"
 
 fail() { echo "$1"; cat account; exit 1; }
 
@@ -42,3 +43,29 @@ awk 'BEGIN {
   fail "the large block exited with $?"
 expect_each_once large.csv
 expect_line 'Has power (3000)'
+
+# The same block twice with a logbook, which keeps a great many buildings that aren't listed.
+awk 'BEGIN { print "name,peak,turn"; for (i = 0; i < 100000; i++) print "gone" i "," i % 99 "," i }' > log.csv
+awk -F, 'NR > 1 { print $1 "," $4 ",0" }' large.csv | cat log.csv - > expected.csv
+for outage in first second; do
+  "$PROGRAM" large.csv --limit 10000 --imbalance 300 --speed 1000 --log log.csv > account 2> progress ||
+    fail "the large block's $outage outage exited with $?"
+  cmp expected.csv log.csv || fail "the logbook is wrong after the $outage outage"
+done
+
+outage() { "$PROGRAM" "$outgrown" --limit 80 --imbalance 80 --speed 10 --log "$1"; }
+
+# README.md shows these two outages.
+outage two.csv > account 2> progress && fail "the first outage kept within the limits"
+expect_line 'Simulated peaks: 110 A on A'
+outage two.csv > account 2> progress || fail "the second outage exited with $?"
+expect_line 'Simulated peaks: 70 A on A'
+
+# The logbook is written even if nobody is reading the progress or the account.
+outage piped.csv 2>&1 | head -1 > account
+cmp two.csv piped.csv || fail "a closed pipe lost the logbook"
+
+code=0
+outage nowhere/log.csv > account 2> progress || code=$?
+[ "$code" = 3 ] && [ ! -e nowhere ] || fail "a missing folder gave $code, or was created"
+expect_line 'Has power (2)'
