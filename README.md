@@ -24,12 +24,14 @@ the account to standard output:
     Unknown, so treat as live and check by hand (1)
       Church hall  C  its switch didn't answer; counted as 8 A
 
-If the meters have raised an estimate that keeps a building off, its row gives the listed figure
-too, as in `with its 60 A surge (listed as 30 A)`. NOTES.md has the rule for estimates.
+If the meters or the logbook have raised an estimate that keeps a building off, its row gives the
+listed figure too, as in `with its 60 A surge (listed as 30 A)`. NOTES.md has the rule for
+estimates.
 
 It exits with 0 if everyone has power and the generator kept within its limits, 1 if not, 2 for a
-mistake in the options or the list, and 3 if the account couldn't be written. Ctrl-C closes nothing
-more, sees out what's under way and prints the account. A second Ctrl-C ends it at once.
+mistake in the options, the list or the logbook, and 3 if the account or the logbook couldn't be
+written. Ctrl-C closes nothing more, sees out what's under way, writes any logbook and prints the
+account. A second Ctrl-C ends it at once, and leaves the logbook as it was.
 
 ## The list
 
@@ -46,6 +48,37 @@ A CSV file with a row for each building. The first four columns are required.
 | `real_amps`, `real_surge` | What it really draws, if that's different. Only the simulation sees these |
 | `fault` | For the simulation too: `lost_order`, `lost_reply`, `mute` (obeys but never answers), `dead`, `jammed`, `no_meter` or `flicker` (the meter never settles) |
 
+## The logbook
+
+With `--log FILE`, each run goes by what earlier ones found. The file is read before any switch
+moves, and written when the run ends. Here are two outages in a row, on a list whose surges are too
+low:
+
+    $ tmp/main examples/outgrown.csv --limit 80 --imbalance 80 --speed 10 --log tmp/log.csv
+    …
+    Simulated peaks: 110 A on A, 0 A on B, 0 A on C; widest gap 110 A
+    WARNING: the generator went past its limits, as the estimates were too low
+
+    $ cat tmp/log.csv
+    name,peak,turn
+    Bakery,50,0
+    Water pumps,60,0
+
+    $ tmp/main examples/outgrown.csv --limit 80 --imbalance 80 --speed 10 --log tmp/log.csv
+    …
+    Simulated peaks: 70 A on A, 0 A on B, 0 A on C; widest gap 70 A
+
+- `peak` is the most that the building's meter has ever shown, and its estimate is never below that.
+  A building with no peak goes by those of its kind.
+- `turn` rises when a building is left off for lack of room. Within a priority, the highest starts
+  first.
+
+You may edit the file between runs, and 0 or a blank means none. No run lowers a peak, so **when a
+building has been repaired, lower its peak by hand.**
+
+**A logbook serves one run at a time.** A run saves over whatever another run, or an edit, has put
+in the file since it began.
+
 ## Limits
 
 The generator's limits are kept for *predicted* loads. A building that surges above its estimate can
@@ -55,6 +88,7 @@ still take the generator past them, and the account then ends with a warning.
   building shows it.
 - Two odd buildings can still keep their kind off.
 - Opening a building while other phases are still starting can unbalance them.
+- If there's room for fewer than half of the buildings, turns can still leave some always dark.
 
 ## What's proved, and what isn't
 
@@ -83,13 +117,16 @@ limit or too far ahead.
 still under way or no waiting building fits. The account blames a lack of room only if there's none.
 A building that has used its three attempts is no longer waiting, so this doesn't cover it.
 
-**Estimates (7, 9).** It's proved that no estimate ever falls or is below the listed surge. Every
-peak that a meter shows reaches the dispatcher, and the building's estimate is never again below it.
-When a start ends, its whole peak counts toward the building's share, and no share is more than its
-own meter has shown, rounded up. A kind's percentage is exactly the greatest of 100, its worst share
-up to 200 and its second-worst share. An estimate is above twice the listed surge only if the
-building drew that much itself, or two of its kind each drew more than twice theirs. When a kind
-counts as measured is only tested, as is that a share doesn't count until its start has ended.
+**Estimates (7, 9, 11).** It's proved that no estimate ever falls during a run, or is below the
+listed surge or the building's logged peak. Every peak that a meter shows reaches the dispatcher,
+and the building's estimate is never again below it. When a start ends, its whole peak counts toward
+the building's share, and no share is more than its own meter has shown, rounded up. A kind's
+percentage is exactly the greatest of 100, its worst share up to 200 and its second-worst share. An
+estimate is above twice the listed surge only if the building drew that much itself, or two of its
+kind each drew more than twice theirs, both in this run or both by the logbook. The floor of a
+building that has a logged peak is exactly that peak. The exact floor of one that has none is only
+tested. So is when a kind counts as measured, and that a share doesn't count until its start has
+ended.
 
 **A list that never understates a surge (8).** It's proved that at least the listed surge is set
 aside for every switch that's told to close, and that the counted loads stay within the limits for
@@ -104,13 +141,22 @@ instead). Making it can't panic, short of a sum overflowing with trillions of bu
 of the table, which a library does, and the wording and figures in each row's last column are only
 tested.
 
+**The logbook (10).** It's proved that a run which reaches its end with `--log` saves the logbook
+once, or else the exit code is 3, and that no file is written in any other way. What's saved is the
+logbook that was read, with no peak lowered, and each raised only to its own building's highest in
+this run. Only a missing file is taken for empty without being read. A building's turn changes only
+if it's left waiting for lack of room in a run that wasn't stopped, and it's then above every turn
+that was logged. Reading the file's text and writing it back are only tested, including the rows'
+order and spelling, as is that the new turn is exactly one more than the highest. That a save is
+whole comes from Stet's library, and is tested with kills, power cuts and a failing disk.
+
 **Between the tasks.** The proofs cover one building's task, and one call of the dispatcher, at a
 time. It's only tested that tasks are woken when their turn comes, that the run ends once nothing is
-under way and no sooner, that Ctrl-C reaches the dispatcher, and that the account is made from the
-dispatcher as the run left it.
+under way and no sooner, that Ctrl-C and the logbook reach the dispatcher, and that the account and
+the new logbook are made from the dispatcher as the run left it.
 
 Also only tested: the rest of reading the list and the options, including which cells count as the
 same name or kind; the order of starts; the progress lines and the totals below the account; the
 other exit codes; and the simulation. The tests include generated blocks, true and wrong, 3,000
-buildings, and a link that loses, delays and strands calls while buildings are opened again and the
-run is stopped.
+buildings, a logbook of 100,000 rows, and a link that loses, delays and strands calls while
+buildings are opened again and the run is stopped.
