@@ -142,13 +142,14 @@ of the table, which a library does, and the wording and figures in each row's la
 tested.
 
 **The logbook (10).** It's proved that a run which reaches its end with `--log` saves the logbook
-once, or else the exit code is 3, and that no file is written in any other way. What's saved is the
-logbook that was read, with no peak lowered, and each raised only to its own building's highest in
-this run. Only a missing file is taken for empty without being read. A building's turn changes only
-if it's left waiting for lack of room in a run that wasn't stopped, and it's then above every turn
-that was logged. Reading the file's text and writing it back are only tested, including the rows'
-order and spelling, as is that the new turn is exactly one more than the highest. That a save is
-whole comes from Stet's library, and is tested with kills, power cuts and a failing disk.
+once, or else the exit code is 3 (or it ends by its signal), and that no file is written in any
+other way. What's saved is the logbook that was read, with no peak lowered, and each raised only to
+its own building's highest in this run. Only a missing file is taken for empty without being read. A
+building's turn changes only if it's left waiting for lack of room in a run that wasn't stopped, and
+it's then above every turn that was logged. Reading the file's text and writing it back are only
+tested, including the rows' order and spelling, as is that the new turn is exactly one more than the
+highest. That a save is whole comes from Stet's library, and is tested with kills, power cuts and a
+failing disk.
 
 **Between the tasks.** The proofs cover one building's task, and one call of the dispatcher, at a
 time. It's only tested that tasks are woken when their turn comes, that the run ends once nothing is
