@@ -1,6 +1,5 @@
 // A building's place in the rotation. The higher its turn, the more recently it was left dark.
 import big { Nat }
-import scalars
 import system
 
 // The operator may write any number, and there has to be one more than that. So it isn't an Int.
@@ -22,8 +21,9 @@ pub Turn is FromText {
   misfit = "must be a whole number from 0 up"
 
   fn read(text: Str) -> Turn? {
-    // This allows what the list's numbers do, such as 2.0.
-    if scalars.int(text) is some(small) { return Turn { number: Nat.from_u64(try u64.of(small)) } }
-    Turn { number: try Nat.parse_decimal(text, system.no_limit) }
+    // As in the list, a whole number may be written as +2 or 2.0.
+    (digits, fraction) = text.trim_prefix("+").cut('.')
+    if fraction is some(places) and places.bytes.any(digit => digit != '0') { return none }
+    Turn { number: try Nat.parse_decimal(digits, system.no_limit) }
   }
 }
