@@ -486,9 +486,31 @@ test "a full disk leaves the old logbook, and says so even after a signal" with 
   })
 }
 
+// The faults include SIGTERM. These two start together, so a stopped run finds the same peaks.
 test "a kill, a power cut or a failing disk leaves the old logbook or the new one" with scenarios {
-  with_log("Saab,A,10,25,,,\nKhoury,B,5,9,,,\n", "Gone,70,4\nSaab,20,0\n", () => {
+  with_list("name,phase,amps,surge,kind\nSaab,A,10,25,homes\nKhoury,B,5,9,shop\n", () => {
+    write_file("log.csv", log_header + "Gone,70,4\nSaab,20,0\n")
     scenarios.check_all_or_nothing("{logged} --speed 10")
+  })
+}
+
+// Khoury waits for Saab, so a run that's stopped may never see its meter.
+test "whatever fails, the logbook is the old one or has just what the run saw" with scenarios {
+  old_rows = "Gone,70,4\nSaab,20,0\n"
+  with_log("Saab,A,10,25,,,\nKhoury,B,5,9,,,\n", old_rows, () => {
+    result = simulate(() => run_command("{logged} --speed 10"))
+    if result.exit_code != 0 and read_file("log.csv") == log_header + old_rows { return }
+
+    stopped = "Gone,70,4\nSaab,25,0\nKhoury,0,0\n"
+    finished = "Gone,70,4\nSaab,25,0\nKhoury,9,0\n"
+    if result.stdout.starts_with("Has power (2)") {
+      expect_log(finished)
+    } else if result.stdout.starts_with("Has power (1)") {
+      expect_log(stopped)
+    } else {
+      // The account was lost, so nothing says how far the run got.
+      expect [stopped, finished].any(rows => read_file("log.csv") == log_header + rows)
+    }
   })
 }
 
