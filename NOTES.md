@@ -1,10 +1,9 @@
 # Notes
 
 ## Open questions
-- Should whoever has been dark longest go first? Everyone who's left off gets the same turn, so
-  they tie, and the listed surge decides. If there's room for fewer than half, some are still always
-  dark: with room for one of four homes, the two largest alternate and the other two never get
-  power. The program follows the rule as written.
+- Should the others go on waiting for a `--first` building that doesn't fit? It may need load on the
+  other phases to balance its surge, and waiting would then leave the whole block dark, against
+  rule 6. So they go ahead, a few at a time, and it starts alone as soon as it fits.
 
 ## Rules that must always hold
 1. A switch closes only if the predicted load, surges included, fits its phase's limit.
@@ -23,6 +22,9 @@
 10. No run loses or lowers a logged peak, however it ends: the file is always the old logbook or the
     new one, whole.
 11. No estimate is below its building's logged peak.
+12. While the building that `--first` names is starting, no other switch is told to close.
+13. Of two buildings that a run leaves off for lack of room, the one that had the higher turn still
+    has.
 
 ## Other rules
 - A surge counts toward the imbalance. So a building whose surge is more than the allowed imbalance
@@ -38,6 +40,15 @@
   surge, then the list's order.
 - A building that has to wait holds up those behind it on its phase, unless it can never fit. They
   go ahead only when nothing is starting and no phase's next building fits.
+- The building that `--first` names comes ahead of that order, on all three phases. Each of its
+  attempts begins only when nothing else is under way. The others then wait until its start has
+  ended, the checks on its silent switch are over, or it has been opened again.
+- If the named building doesn't fit yet, one building may go ahead on each of the other two phases,
+  or failing that, one on its own. It's tried again when those starts have ended. If it can never
+  fit, it holds nobody up, and it's left off like any other.
+- `--first` is refused before any switch moves if it's given twice, or if its name isn't in the
+  list, and the message then repeats the name. Neither the account nor the logbook says who was
+  named.
 - The first building of a kind starts without the rest of its kind, whatever the logbook holds. If
   its switch is silent, they wait until the checks on it are over. Blank kinds are one kind.
 - When a start ends, its share is its peak as a percentage of its listed surge, rounded up. What it
@@ -79,9 +90,10 @@
 - A logbook that's missing, or has nothing but white space, is empty. One that can't be read, or has
   a missing or unknown column, a bad cell or a repeated name, is refused before any switch moves,
   and left untouched. The message names the file, and the line of a bad row.
-- The buildings whose rows in the account blame a lack of room all get the same new turn: one more
-  than the highest anywhere in the logbook. Every other turn stays. So a run that's stopped changes
-  no turn.
+- The buildings whose rows in the account blame a lack of room get new turns, in the order of their
+  old ones. Those with the lowest get one more than the highest anywhere in the logbook, those with
+  the next lowest two more, and so on. Every other turn stays. So a run that's stopped changes no
+  turn.
 - The logbook is written after every run that wasn't refused, just before the account is printed.
   Each peak becomes the greater of the logged one and this run's highest, even if the meter never
   settled or the building was opened again.
