@@ -70,8 +70,8 @@ low:
 
 - `peak` is the most that the building's meter has ever shown, and its estimate is never below that.
   A building with no peak goes by those of its kind.
-- `turn` rises when a building is left off for lack of room. Within a priority, the highest starts
-  first.
+- `turn` rises when a building is left off for lack of room, and those left off together keep their
+  order. Within a priority, the highest starts first, so whoever has been dark longest does.
 
 You may edit the file between runs, and 0 or a blank means none. No run lowers a peak, so **when a
 building has been repaired, lower its peak by hand.**
@@ -88,7 +88,6 @@ still take the generator past them, and the account then ends with a warning.
   building shows it.
 - Two odd buildings can still keep their kind off.
 - Opening a building while other phases are still starting can unbalance them.
-- If there's room for fewer than half of the buildings, turns can still leave some always dark.
 
 ## What's proved, and what isn't
 

@@ -123,7 +123,7 @@ spec fn Dispatcher.has_only_cleared(self, before: Dispatcher) -> Bool {
     and every id in 0..@buildings.size { @is_same_or_cleared(before, id) }
 }
 
-// Within a priority, whoever was dark most recently goes first. After that the largest surges do,
+// Within a priority, whoever has been dark longest goes first. After that the largest surges do,
 // while there's still room for them.
 pub fn Dispatcher.new(
   buildings: [Building],

@@ -38,15 +38,30 @@ pub fn Logbook.after(self, findings: [Finding]) -> Logbook {
     }
   }
 
-  new_turn = @highest_turn().next()
+  highest = @highest_turn()
+  dark_turns = @dark_turns(findings)
   var entries = copy @entries
   for finding in findings {
     edit entry = entries.get_or_insert(visible_key(finding.name), Entry { name: finding.name })
     entry.peak = max(entry.peak, finding.peak)
-    if finding.lacked_room { entry.turn = new_turn }
+    if finding.lacked_room {
+      entry.turn = highest.plus(1 + count_below(dark_turns, @turn(finding.name)))
+    }
   }
 
   Logbook { entries }
+}
+
+// The old turns of the buildings that lacked room, once each and lowest first.
+fn Logbook.dark_turns(self, findings: [Finding]) -> List<Turn> {
+  var turns = findings.filter(finding => finding.lacked_room).map(finding => @turn(finding.name))
+  turns.sort_with((earlier, later) => later.is_above(earlier))
+  turns.dedup()
+  turns
+}
+
+fn count_below(rising: [Turn], turn: Turn) -> Size {
+  rising.partition_point(other => turn.is_above(other))
 }
 
 fn Logbook.highest_turn(self) -> Turn {

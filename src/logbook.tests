@@ -65,10 +65,51 @@ test "there's always a turn above the highest" {
     == header + "Gone,0,9223372036854775807\nSaab,0,9223372036854775808\n"
 }
 
+fn dark(name: Str) -> Finding { Finding { name, peak: 0, lacked_room: true } }
+
+test "those who lacked room keep their order, above the highest turn" {
+  book = parse(header + "Saab,0,0\nKhoury,0,1\nHaddad,0,4\nAoun,0,4\n")
+  expect book.after([dark("Haddad"), dark("Saab"), dark("Aoun")]).text()
+    == header + "Saab,0,5\nKhoury,0,1\nHaddad,0,6\nAoun,0,6\n"
+}
+
+test "turns that don't fit in 64 bits keep their order too" {
+  book = parse(header + "X,0,18446744073709551616\nY,0,18446744073709551615\n")
+  expect book.after([dark("X"), dark("Y"), dark("Z")]).text()
+    == header + "X,0,18446744073709551619\nY,0,18446744073709551618\nZ,0,18446744073709551617\n"
+}
+
+type SmallTurn = Int where 0 <= it <= 6
+type Outcome = unlisted | lit | left_dark
+
+test "new turns agree with a plain model" (samples: List<(SmallTurn?, Outcome)>) {
+  var rows: Text = header, findings = List<Finding>(), highest = 0, dark_turns = Set<Int>()
+  for id, (logged, outcome) in samples {
+    if logged is some(number) { rows += "B{id},0,{number}\n" }
+    highest = max(highest, logged else 0)
+    if outcome is :left_dark { _ = dark_turns.add(logged else 0) }
+    if outcome is not :unlisted {
+      findings.push(Finding { name: "b{id}", peak: 0, lacked_room: outcome is :left_dark })
+    }
+  }
+
+  updated = parse(rows).after(findings)
+  for id, (logged, outcome) in samples {
+    before = Int(logged else 0)
+    expected = if outcome is :left_dark {
+      highest + dark_turns.count(other => other <= before)
+    } else {
+      before
+    }
+
+    expect "{updated.turn("b{id}")}" == "{expected}"
+  }
+}
+
 test "any name that a list may have reads back, with its peak and turn" (name: Text, peak: Amps) {
   cell = name.replace("\"", "\"\"")
   listed = block.parse("name,phase,amps,surge\n\"{cell}\",A,1,1") catch _ { return }
   book = Logbook.new().after([Finding { name: listed.buildings[0].name, peak, lacked_room: true }])
   expect parse(book.text()).entries.values()
-    == [Entry { name: listed.buildings[0].name, peak, turn: Turn {}.next() }]
+    == [Entry { name: listed.buildings[0].name, peak, turn: Turn {}.plus(1) }]
 }

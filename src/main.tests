@@ -604,7 +604,7 @@ test "an estimate is never logged as a peak" with scenarios {
   })
 }
 
-test "whoever was dark most recently goes first, within their priority" with scenarios {
+test "whoever has the highest turn goes first, within their priority" with scenarios {
   list = """
     name,phase,amps,surge,priority
     Khoury,A,30,40,
@@ -627,7 +627,7 @@ test "whoever was dark most recently goes first, within their priority" with sce
       Simulated peaks: 70 A on A, 0 A on B, 0 A on C; widest gap 70 A
 
       """)
-    expect_log("SAAB,40,2\nKhoury,40,1\nGarage,0,6\nHaddad,0,6\n")
+    expect_log("SAAB,40,2\nKhoury,40,1\nGarage,0,7\nHaddad,0,6\n")
     expect_run("block.csv --limit 75 --imbalance 75", 1, """
       Has power (2)
         Haddad  A  draws 30 A
@@ -641,7 +641,7 @@ test "whoever was dark most recently goes first, within their priority" with sce
       Simulated peaks: 70 A on A, 0 A on B, 0 A on C; widest gap 70 A
 
       """)
-    expect_log("SAAB,40,2\nKhoury,40,7\nGarage,0,7\nHaddad,40,6\n")
+    expect_log("SAAB,40,2\nKhoury,40,8\nGarage,0,9\nHaddad,40,6\n")
   })
 }
 
@@ -669,12 +669,11 @@ test "a stopped run changes no turn, even of a building that could never fit" wi
   })
 }
 
-// NOTES.md asks the owner about this: all who are dark tie, so the two smallest never get a turn.
-test "with room for only one of four homes, the two largest take turns" with scenarios {
+test "with room for only one of four homes, each has power once in four outages" with scenarios {
   var rows = ""
   for id in 0..4 { rows += "<{id}>,A,50,{50 + id},,,\n" }
   with_block(rows, () => {
     lit = List.filled_by(8, _ => "{run_command(logged).stdout.lines()[1][2..5]}")
-    expect lit == ["<3>", "<2>", "<3>", "<2>", "<3>", "<2>", "<3>", "<2>"]
+    expect lit == ["<3>", "<2>", "<1>", "<0>", "<3>", "<2>", "<1>", "<0>"]
   })
 }

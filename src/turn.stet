@@ -1,4 +1,4 @@
-// A building's place in the rotation. The higher its turn, the more recently it was left dark.
+// A building's place in the rotation. The higher its turn, the sooner it starts.
 import big { Nat }
 import system
 
@@ -7,10 +7,10 @@ pub data Turn { number: Nat = Nat.zero() }
 
 pub fn Turn.is_above(self, other: Turn) -> Bool { @number.compare(other.number) > 0 }
 
-pub fn Turn.next(self) -> Turn {
-  claim result.number.value() == @number.value() + 1
+pub fn Turn.plus(self, places: Size) -> Turn {
+  claim result.number.value() == @number.value() + places
 
-  Turn { number: @number.add(Nat.from_u64(1)) }
+  Turn { number: @number.add(Nat.from_u64(u64(places))) }
 }
 
 pub Turn is Shown {
