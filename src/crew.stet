@@ -30,11 +30,12 @@ pub fn restore(
   limits: Limits,
   pace: Pace,
   logged: Logbook = Logbook.new(),
+  named: Size? = none,
 ) -> Dispatcher {
   // Nothing else brings news, so `attend`'s claims cover all of it.
   claim never uses Desk.hear except [attend]
 
-  with Desk = Dispatcher.new(buildings, limits, logged) {
+  with Desk = Dispatcher.new(buildings, limits, logged, named) {
     announce(Desk.begin(), pace)
     tasks.cancel_when(
       () => tasks.uncanceled(forever, () => {

@@ -242,6 +242,9 @@ type FatesById = Map<Int, List<Fate>>
 
 data Delayed { id: Size, order: Order, serial: Int, fate: Fate }
 
+// A call to a building's switch, or with no order, to its meter.
+data Call { id: Size, order: Order? }
+
 // A street behind a link whose calls meet the fates that they're given, last first. After that
 // they arrive, unless `simulate` says otherwise.
 shared type Wire {
@@ -252,6 +255,7 @@ shared type Wire {
   delayed: List<Delayed> = [],
   peaks_shown: Map<Int, Amps> = Map(),
   last_close_at: Duration = 0s,
+  calls: List<Call> = [],
 }
 
 fn wire_to(
@@ -279,6 +283,7 @@ const beyond_patience_ms = 3000
 
 Wire is Switches {
   fn send(edit self, id: Size, order: Order, serial: Int) -> Switches.send {
+    @calls.push(Call { id, order })
     if order is :close { @last_close_at = @pace.elapsed() }
     fate = if sim.should_fail("order", "stranded") {
       :stranded
@@ -303,6 +308,7 @@ Wire is Switches {
   }
 
   fn read_meter(edit self, id: Size) -> Switches.read_meter {
+    @calls.push(Call { id, order: none })
     fate = next_fate(edit @reading_fates, id)
     answer = if fate is :lost { none } else { @street.read_meter(id, @pace.elapsed()) }
     if fate is :arrives and answer is some(reading) {
@@ -315,9 +321,14 @@ Wire is Switches {
   }
 }
 
-fn restore_until(stop_at: Duration, listed: Block, limits: Limits) -> Dispatcher {
+fn restore_until(
+  stop_at: Duration,
+  listed: Block,
+  limits: Limits,
+  named: Size? = none,
+) -> Dispatcher {
   tasks.cancel_when(
-    () => restore(listed.buildings, limits, Pace.new(1)),
+    () => restore(listed.buildings, limits, Pace.new(1), named: named),
     () => { _ = tasks.sleep(stop_at) },
   )
 }
@@ -334,6 +345,15 @@ fn Wire.expect_beliefs_true(edit self, outcome: Dispatcher, listed: Block) {
       :unreachable => expect each.most() >= each.predicted and each.least() == 0
       :closing | :silent | :starting | :opening => panic("the run ended with work in progress")
     }
+  }
+}
+
+// Any call but an order to close is part of an attempt that's under way. So the link may pass to
+// the named building, or from it to another, only with an order to close.
+fn Wire.expect_attempts_alone(self, named: Size) {
+  for at in 1..@calls.size {
+    (earlier, later) = (@calls[at - 1], @calls[at])
+    if (earlier.id == named) != (later.id == named) { expect later.order == :close }
   }
 }
 
@@ -358,6 +378,25 @@ test "whatever the link loses or delays, the generator is safe and the stages ar
   for id, each in outcome.board.circuits {
     if each.stage is :unreachable { expect each.most() == outcome.buildings[id].surge }
   }
+}
+
+test "whatever the link loses or delays, the named building starts first and alone"
+    with Switches = wire_to(tight_block()) {
+  limits = Limits { per_phase: 56, imbalance: 40 }
+  outcome = simulate(() => restore_until(1h, tight_block(), limits, named: 3))
+  Switches.expect_beliefs_true(outcome, tight_block())
+  expect Switches.street.strain().is_within(limits)
+
+  // Its orders and readings are all sent before anyone else's.
+  (orders, readings) = (Switches.send.calls, Switches.read_meter.calls)
+  expect orders[0].args.id == 3 and orders.map(call => call.args.id != 3).is_sorted()
+  expect readings.map(call => call.args.id != 3).is_sorted()
+
+  // They arrive first too, except that a call which timed out may still be on its way.
+  unanswered = orders.count(call => call.args.id == 3 and call.result is not some(:ok(_)))
+    + readings.count(call => call.args.id == 3 and call.result is not some(:ok(_)))
+  others_from = Switches.calls.find_where(call => call.id != 3) else Switches.calls.size
+  expect Switches.calls[others_from..].count(call => call.id == 3) <= unanswered
 }
 
 // The garage can never fit. The cafe is opened again too, and fits once Saab has settled.
@@ -400,6 +439,7 @@ test "over any link, with any list and a stop at any time, the rules hold" (
   samples: List<(Sample, Mishaps)>,
   is_list_true: Bool,
   stop_after: Seconds?,
+  pick: u8?,
 ) {
   var listed = block_of(samples.map(((sample, _)) => sample))
   var order_fates = FatesById(), reading_fates = FatesById()
@@ -413,8 +453,10 @@ test "over any link, with any list and a stop at any time, the rules hold" (
   limits = Limits { per_phase: 120, imbalance: 60 }
   stop_at = if stop_after is some(seconds) { 1s * seconds } else { 24h }
   with Switches = wire_to(listed, order_fates, reading_fates) {
-    outcome = restore_until(stop_at, listed, limits)
+    named = if pick is some(n) and samples.size > 0 { Size.of(Int(n) % samples.size) } else { none }
+    outcome = restore_until(stop_at, listed, limits, named)
     Switches.expect_beliefs_true(outcome, listed)
+    if named is some(id) { Switches.expect_attempts_alone(id) }
     if is_list_true { expect Switches.street.strain().is_within(limits) }
     for id, peak in Switches.peaks_shown { expect outcome.estimate(id) >= peak }
     for id in 0..samples.size {

@@ -18,6 +18,7 @@ pub data Start { name: Text, phase: Phase, surge: Amps }
 pub type Dispatcher {
   pub readonly buildings: List<Building>,
   pub readonly board: Board,
+  named: Size?,       // The building that goes first and alone, if there is one.
   queue: List<Size>,  // Every building's id, in the order that they should start.
   surges: Surges,     // What this run's meters have shown.
   floors: List<Int>,  // The least that each estimate may be, going by the logbook.
@@ -123,13 +124,15 @@ spec fn Dispatcher.has_only_cleared(self, before: Dispatcher) -> Bool {
     and every id in 0..@buildings.size { @is_same_or_cleared(before, id) }
 }
 
-// Within a priority, whoever has been dark longest goes first. After that the largest surges do,
-// while there's still room for them.
+// The named building heads the queue. Within a priority, whoever has been dark longest goes first.
+// After that the largest surges do, while there's still room for them.
 pub fn Dispatcher.new(
   buildings: [Building],
   limits: Limits,
   logged: Logbook = Logbook.new(),
+  named: Size? = none,
 ) -> Dispatcher {
+  require if named is some(id) { id < buildings.size }
   claim result.buildings == buildings and result.board.limits == limits and not result.was_stopped
   claim identical(result.logged, logged)
   claim every circuit in result.board.circuits { circuit.stage is :waiting }
@@ -137,7 +140,9 @@ pub fn Dispatcher.new(
   turns = buildings.map(building => logged.turn(building.name))
   var queue = List.filled_by(buildings.size, id => Size(id))
   queue.sort_with((id, other) => {
-    if buildings[id].priority != buildings[other].priority {
+    if named == id or named == other {
+      named != other
+    } else if buildings[id].priority != buildings[other].priority {
       Int(buildings[id].priority) < Int(buildings[other].priority)
     } else if turns[id] != turns[other] {
       turns[id].is_above(turns[other])
@@ -149,6 +154,7 @@ pub fn Dispatcher.new(
   Dispatcher {
     buildings,
     board: Board.new(buildings, limits),
+    named,
     queue,
     surges: Surges.new(),
     floors: surges.floors(buildings, logged),
@@ -303,9 +309,24 @@ fn Dispatcher.close_next_group(edit self) -> List<Event> {
     return []
   }
 
-  var group = @close_in_order()
+  var group = if @awaited() is some(id) { @close_alone(id) } else { @close_in_order() }
   if not @board.is_busy() { group = @close_out_of_order() }
   if group.is_empty() { [] } else { [:closing(group)] }
+}
+
+// The named building holds up all three phases, while it's under way or may yet start.
+fn Dispatcher.awaited(self) -> Size? {
+  id = try @named
+  stage = @board.circuits[id].stage
+  if stage.is_busy or (stage is :waiting and @could_fit_later(@lasting_loads(), id)) {
+    id
+  } else {
+    none
+  }
+}
+
+fn Dispatcher.close_alone(edit self, id: Size) -> List<Start> {
+  if not @board.is_busy() and @try_close(id) is some(start) { [start] } else { [] }
 }
 
 // A building that has to wait holds up its phase, so that those behind it can't take its room.

@@ -242,3 +242,88 @@ test "the order is by priority, then turn, then listed surge, then the list" (
   queue = Dispatcher.new(buildings, roomy, log_of(rows)).queue
   expect queue.map(id => Int(id)) == keys.sorted().map(key => key.3)
 }
+
+fn one_on_each_phase() -> List<Building> {
+  [urgent(listed("clinic", :a, 5, 30)), listed("pumps", :b, 5, 20), listed("store", :c, 5, 10)]
+}
+
+test "the named building starts alone, ahead of every priority and turn" {
+  var dispatcher = Dispatcher.new(one_on_each_phase(), roomy, log_of("pumps,,9"), named: 2)
+  expect closed(dispatcher.begin()) == "store 10"
+  expect closed(dispatcher.hear(2, :found_closed) + dispatcher.hear(2, :peaked(10))) == ""
+  ending = each(News.settled(5), News.never_settled)
+  expect closed(dispatcher.hear(2, ending)) == "clinic 30, pumps 20"
+}
+
+test "each of the named building's attempts goes first and alone" {
+  var dispatcher = Dispatcher.new(one_on_each_phase(), roomy, named: 2)
+  _ = dispatcher.begin()
+  expect closed(dispatcher.hear(2, :found_open)) == "store 10"
+  expect closed(dispatcher.hear(2, :no_answer)) == ""
+  expect closed(dispatcher.hear(2, :found_open)) == "store 10"
+  expect closed(dispatcher.hear(2, :found_open)) == "clinic 30, pumps 20"
+}
+
+test "a named building that's silent keeps the rest waiting only while it's being checked" {
+  var dispatcher = Dispatcher.new(one_on_each_phase(), roomy, named: 2)
+  _ = dispatcher.begin()
+  expect closed(dispatcher.hear(2, :no_answer)) == ""
+  expect closed(dispatcher.hear(2, :no_answer)) == "clinic 30, pumps 20"
+}
+
+test "a named building that can never fit holds nobody up" {
+  buildings = [listed("tower", :a, 60, 90), listed("kiosk", :a, 5, 5), listed("cafe", :a, 5, 5)]
+  limits = each(Limits { per_phase: 80, imbalance: 80 }, Limits { per_phase: 200, imbalance: 40 })
+  var dispatcher = Dispatcher.new(buildings, limits, named: 0)
+  expect closed(dispatcher.begin()) == "kiosk 5, cafe 5"
+}
+
+test "a named building that needs balance starts alone, as soon as the other phases give it" {
+  buildings = [
+    listed("lift", :a, 20, 50),
+    urgent(listed("clinic", :a, 5, 5)),
+    listed("big b", :b, 20, 25),
+    listed("small b", :b, 5, 5),
+    listed("big c", :c, 20, 25),
+  ]
+
+  var dispatcher = Dispatcher.new(buildings, Limits { per_phase: 100, imbalance: 30 }, named: 0)
+  expect closed(dispatcher.begin()) == "big b 25, big c 25"
+  expect dispatcher.settle(2, 25, 20) == ""
+  expect dispatcher.settle(4, 25, 20) == "lift 50"
+  expect dispatcher.settle(0, 50, 20) == "clinic 5, small b 5"
+}
+
+test "a named building that comes to fit waits for the starts that are under way" {
+  buildings = [
+    listed("lift", :a, 20, 40),
+    listed("big b", :b, 20, 25),
+    listed("small b", :b, 5, 5),
+    listed("big c", :c, 5, 20),
+    listed("small c", :c, 10, 10),
+  ]
+
+  var dispatcher = Dispatcher.new(buildings, Limits { per_phase: 100, imbalance: 30 }, named: 0)
+  _ = dispatcher.begin()
+  _ = dispatcher.settle(1, 25, 20)
+  expect dispatcher.settle(3, 20, 5) == "small b 5, small c 10"
+  expect dispatcher.settle(4, 10, 10) == ""
+  expect dispatcher.settle(2, 5, 5) == "lift 40"
+}
+
+test "a named building that was opened again goes alone once more, when there's balance for it" {
+  buildings = [
+    listed("lift", :a, 5, 10),
+    urgent(listed("clinic", :a, 5, 5)),
+    listed("bakery", :b, 20, 25),
+    listed("school", :c, 20, 25),
+  ]
+
+  var dispatcher = Dispatcher.new(buildings, Limits { per_phase: 100, imbalance: 30 }, named: 0)
+  _ = dispatcher.begin()
+  expect dispatcher.settle(0, 45, 40) == "" and dispatcher.stage_of(0) == :opening
+  expect closed(dispatcher.hear(0, :found_open)) == "bakery 25, school 25"
+  expect dispatcher.settle(2, 25, 20) == ""
+  expect dispatcher.settle(3, 25, 20) == "lift 45"
+  expect dispatcher.settle(0, 45, 40) == "clinic 5"
+}

@@ -50,7 +50,7 @@ Options is cli.Cli {
 fn run(listed: Block, limits: Limits, speed: Speed, log: Path?, logged: Logbook) -> u8 {
   // The account of this run is written once, or else the exit code says that it was lost.
   claim before io.write_stdout(bytes) {
-    any crew.restore(buildings, given, _, _) returned ended {
+    any crew.restore(buildings, given, _, _, _) returned ended {
       buildings == listed.buildings
         and given == limits
         and bytes.starts_with(account.of(ended).text())
@@ -61,7 +61,7 @@ fn run(listed: Block, limits: Limits, speed: Speed, log: Path?, logged: Logbook)
 
   // The old logbook is saved with this run's findings, or else the exit code says that it wasn't.
   claim before io.save(path, bytes, _) {
-    log == path and any crew.restore(_, _, _, given) returned ended {
+    log == path and any crew.restore(_, _, _, given, _) returned ended {
       identical(given, logged) and bytes == logged.after(account.findings(ended)).text()
     }
   }
