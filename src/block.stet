@@ -114,6 +114,12 @@ pub fn visible_key(cell: Str) -> Text {
   unicode.name_key(Text.from_chars(shown))
 }
 
+// Returns the id of the building that has this name, as the list compares names.
+pub fn Block.find(self, name: Str) -> Size? {
+  key = visible_key(name)
+  @buildings.find_where(building => visible_key(building.name) == key)
+}
+
 // An unknown column is refused, since a misspelled "priority" would send a clinic to the back.
 pub fn read_header(text: Str, required: [Str], optional: [Str]) -> csv.Reader {
   var reader = csv.named_reader(text, ',')

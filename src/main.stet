@@ -1,4 +1,4 @@
-// bring-back BLOCK --limit AMPS --imbalance AMPS [--log FILE]
+// bring-back BLOCK --limit AMPS --imbalance AMPS [--log FILE] [--first NAME]
 //
 // Prints its progress on standard error, and the final account on standard output.
 import cli
@@ -24,7 +24,7 @@ claim never uses files except [files.read, io.save]
 claim never uses io.save except [run]
 
 // A run goes by the logbook that it will replace.
-claim before run(_, _, _, log, logged) {
+claim before run(_, _, _, log, logged, _) {
   if log is some(path) {
     last read_logbook(path) returned book and identical(book, logged)
   }
@@ -33,6 +33,9 @@ claim before run(_, _, _, log, logged) {
 // After a signal, this is long enough to see out a switch and a meter that both keep silent.
 const grace = 2m
 
+// This is a list so that a second name is refused, and doesn't replace the first.
+type FirstNames = List<Text> where it.size <= 1, "can only be given once"
+
 // Reconnects a neighborhood's buildings to a generator, through simulated remote switches.
 data Options {
   block: cli.File,      // a CSV file with the columns name, phase, amps and surge
@@ -40,14 +43,26 @@ data Options {
   imbalance: Amps,      // the most that one phase may be ahead of another
   speed: Speed = 1,     // run N times faster than real time
   log: cli.File?,       // a CSV logbook of peaks and turns, kept from one outage to the next
+  first: FirstNames,    // the one building to start first, and alone
 }
 
 Options is cli.Cli {
-  block as "BLOCK", limit as "--limit AMPS", imbalance as "--imbalance AMPS", log as "--log FILE"
+  block as "BLOCK",
+  limit as "--limit AMPS",
+  imbalance as "--imbalance AMPS",
+  log as "--log FILE",
+  first as "--first NAME"
 }
 
 // Returns the exit code, which is 0 only if everyone has power and the generator kept its limits.
-fn run(listed: Block, limits: Limits, speed: Speed, log: Path?, logged: Logbook) -> u8 {
+fn run(
+  listed: Block,
+  limits: Limits,
+  speed: Speed,
+  log: Path?,
+  logged: Logbook,
+  named: Size?,
+) -> u8 {
   // The account of this run is written once, or else the exit code says that it was lost.
   claim before io.write_stdout(bytes) {
     any crew.restore(buildings, given, _, _, _) returned ended {
@@ -75,7 +90,7 @@ fn run(listed: Block, limits: Limits, speed: Speed, log: Path?, logged: Logbook)
   pace = Pace.new(speed)
   (outcome, strain) = with Simulation = Street.new(listed.realities) {
     restored = with Switches = (Radio { pace }) {
-      crew.restore(listed.buildings, limits, pace, logged)
+      crew.restore(listed.buildings, limits, pace, logged, named)
     }
 
     (restored, Simulation.strain())
@@ -122,6 +137,12 @@ fn main() -> u8 {
   options = cli.read<Options>("bring-back") catch e { return cli.report(e) }
   text = io.read_text(options.block.path()) catch e { return report(2, "{e}") }
   listed = block.parse(text) catch e { return report(2, e.reason) }
+  var named: Size? = none
+  if options.first is [name] {
+    named = listed.find(name)
+    if named is none { return report(2, "--first: \"{name}\" isn't in the list") }
+  }
+
   log = options.log?.path()
   logged = if log is some(path) {
     read_logbook(path) catch e {
@@ -138,7 +159,7 @@ fn main() -> u8 {
   (exit_code, received) = sockets.until_signal(
     [:int, :term, :hup],
     grace,
-    () => run(listed, limits, options.speed, log, logged),
+    () => run(listed, limits, options.speed, log, logged, named),
   )
 
   if received is some(signal) { Signals.exit_with_signal(signal) }

@@ -677,3 +677,190 @@ test "with room for only one of four homes, each has power once in four outages"
     expect lit == ["<3>", "<2>", "<1>", "<0>", "<3>", "<2>", "<1>", "<0>"]
   })
 }
+
+fn expect_first(list: Str, limit: Int, name: Str, exit_code: u8, printed: Str) {
+  with_list(list, () => {
+    result =
+      run_command("block.csv --limit {limit} --imbalance {limit} --speed 10 --first '{name}'")
+    expect result.stdout == printed
+    expect result.exit_code == exit_code
+  })
+}
+
+test "the named building gets the room, ahead of a higher priority" with scenarios {
+  list = """
+    name,phase,amps,surge,kind,priority,fault
+    Clinic,A,30,40,clinic,high,
+    Cold store,A,25,45,shop,low,
+    """
+  expect_first(list, 60, "Cold store", 1, """
+    Has power (1)
+      Cold store  A  draws 25 A
+
+    Left off (1)
+      Clinic  A  with its 40 A surge, phase A could reach 65 A (limit 60)
+
+    Load now: 25 A on A, 0 A on B, 0 A on C
+    Simulated peaks: 45 A on A, 0 A on B, 0 A on C; widest gap 45 A
+
+    """)
+}
+
+test "the named building starts alone, though another would fit beside it" with scenarios {
+  list = """
+    name,phase,amps,surge,kind,priority,fault
+    Water pumps,A,10,40,pumps,,
+    Bakery,A,10,30,shop,,
+    """
+  expect_first(list, 100, "BAKERY", 0, """
+    Has power (2)
+      Water pumps  A  draws 10 A
+      Bakery       A  draws 10 A
+
+    Load now: 20 A on A, 0 A on B, 0 A on C
+    Simulated peaks: 50 A on A, 0 A on B, 0 A on C; widest gap 50 A
+
+    """)
+}
+
+test "the other phases go on as usual after the named building" with scenarios {
+  list = """
+    name,phase,amps,surge,kind,priority,fault
+    Clinic,A,10,25,clinic,high,
+    Water pumps,B,10,30,pumps,high,
+    Cold store,C,20,50,shop,low,
+    """
+  expect_first(list, 60, "Cold store", 0, """
+    Has power (3)
+      Clinic       A  draws 10 A
+      Water pumps  B  draws 10 A
+      Cold store   C  draws 20 A
+
+    Load now: 10 A on A, 10 A on B, 20 A on C
+    Simulated peaks: 25 A on A, 30 A on B, 50 A on C; widest gap 50 A
+
+    """)
+}
+
+test "a named building whose switch is dead is counted before the rest start" with scenarios {
+  list = """
+    name,phase,amps,surge,kind,priority,fault
+    Bakery,A,10,30,shop,high,
+    School,A,10,25,school,,
+    Lift,A,10,30,lift,low,dead
+    """
+  expect_first(list, 60, "Lift", 1, """
+    Has power (1)
+      Bakery  A  draws 10 A
+
+    Left off (1)
+      School  A  with its 25 A surge, phase A could reach 65 A (limit 60)
+
+    Unknown, so treat as live and check by hand (1)
+      Lift  A  its switch didn't answer; counted as 30 A
+
+    Load now: 10 to 40 A on A, 0 A on B, 0 A on C
+    Simulated peaks: 30 A on A, 0 A on B, 0 A on C; widest gap 30 A
+
+    """)
+}
+
+test "--first matches a name as the list compares them" with scenarios {
+  with_block("Saab,A,10,25,,,\nCafé\u{200f},B,5,9,,,\n", () => {
+    name = each("Café", "CAFÉ", " café ", "\u{200e}Cafe\u{301}")
+    expect run_command("{usual} --first '{name}'").stderr.lines()[0].ends_with("(9 A on B)")
+  })
+}
+
+test "a name that isn't listed is refused before any switch moves, and repeated" with scenarios {
+  with_list("name,phase,amps,surge\nWater pumps,A,10,40\nBakery,A,10,30\n", () => {
+    name = each("Bakry", "Water", "")
+    expect run_command("block.csv --limit 100 --imbalance 100 --log log.csv --first '{name}'")
+      == CommandResult {
+        exit_code: 2,
+        stderr: "bring-back: --first: \"{name}\" isn't in the list\n",
+      }
+
+    expect read_file("log.csv") is none
+  })
+}
+
+test "--first is refused if it's given twice, though other options may be" with scenarios {
+  with_block("Saab,A,10,25,,,\nKhoury,B,5,9,,,\n", () => {
+    result = run_command("{usual} --first Saab --first {each("Saab", "Khoury")}")
+    expect result.exit_code == 2 and result.stdout == ""
+    expect result.stderr.contains("--first") and result.stderr.contains("only be given once")
+    expect run_command("{usual} --first Saab --limit 90").exit_code == 0
+  })
+}
+
+test "a named building that doesn't fit is left off like any other, with a turn" with scenarios {
+  with_block("Saab,A,10,25,,,\nKhoury,B,5,9,,,\nLift,A,20,{each(70, 101)},,,\n", () => {
+    result = run_command("{logged} --first Lift")
+    expect result.exit_code == 1 and result.stdout == run_command(usual).stdout
+    expect_log("Saab,25,0\nKhoury,9,0\nLift,0,1\n")
+  })
+}
+
+test "Ctrl-C sees out the named building's start, and closes nothing more" with scenarios {
+  with_block("Saab,A,10,50,,,\nKhoury,B,10,40,,,\n", () => {
+    process = start_command("{logged} --first Khoury")
+    wait(1s)
+    process.signal(:int)
+    expect process.wait_for_exit(1m) == 130
+    expect_log("Saab,0,0\nKhoury,40,0\n")
+  })
+}
+
+test "the logbook doesn't remember who was named, and the rest keep their order" with scenarios {
+  list = """
+    name,phase,amps,surge,kind,priority,fault
+    Saab,A,20,30,homes,,
+    Khoury,A,20,28,homes,,
+    Haddad,A,20,26,homes,,
+    Aoun,A,20,24,homes,,
+    """
+  with_list(list, () => {
+    write_file("log.csv", log_header + "Saab,30,0\nKhoury,28,1\nHaddad,26,4\nAoun,24,4\n")
+    expect_run("block.csv --limit 40 --imbalance 40 --first Khoury", 1, """
+      Has power (1)
+        Khoury  A  draws 20 A
+
+      Left off (3)
+        Saab    A  with its 30 A surge, phase A could reach 50 A (limit 40)
+        Haddad  A  with its 26 A surge, phase A could reach 46 A (limit 40)
+        Aoun    A  with its 24 A surge, phase A could reach 44 A (limit 40)
+
+      Load now: 20 A on A, 0 A on B, 0 A on C
+      Simulated peaks: 28 A on A, 0 A on B, 0 A on C; widest gap 28 A
+
+      """)
+    expect_log("Saab,30,5\nKhoury,28,1\nHaddad,26,6\nAoun,24,6\n")
+    expect_run("block.csv --limit 40 --imbalance 40", 1, """
+      Has power (1)
+        Haddad  A  draws 20 A
+
+      Left off (3)
+        Saab    A  with its 30 A surge, phase A could reach 50 A (limit 40)
+        Khoury  A  with its 28 A surge, phase A could reach 48 A (limit 40)
+        Aoun    A  with its 24 A surge, phase A could reach 44 A (limit 40)
+
+      Load now: 20 A on A, 0 A on B, 0 A on C
+      Simulated peaks: 26 A on A, 0 A on B, 0 A on C; widest gap 26 A
+
+      """)
+    expect_run("block.csv --limit 40 --imbalance 40", 1, """
+      Has power (1)
+        Aoun  A  draws 20 A
+
+      Left off (3)
+        Saab    A  with its 30 A surge, phase A could reach 50 A (limit 40)
+        Khoury  A  with its 28 A surge, phase A could reach 48 A (limit 40)
+        Haddad  A  with its 26 A surge, phase A could reach 46 A (limit 40)
+
+      Load now: 20 A on A, 0 A on B, 0 A on C
+      Simulated peaks: 24 A on A, 0 A on B, 0 A on C; widest gap 24 A
+
+      """)
+  })
+}
