@@ -133,8 +133,15 @@ fn report(exit_code: u8, message: Str) -> u8 {
   io.report(exit_code, "bring-back: {system.unquoted_line(message)}")
 }
 
+// The library's help says that any list can be repeated, which isn't so of `FirstNames`.
+fn report_usage(problem: cli.Error) -> u8 {
+  if problem.reason is not :help { return cli.report(problem) }
+  for line in problem.help { Console.print("{line}".trim_suffix(" (can be repeated)")) }
+  0
+}
+
 fn main() -> u8 {
-  options = cli.read<Options>("bring-back") catch e { return cli.report(e) }
+  options = cli.read<Options>("bring-back", prints_help: false) catch e { return report_usage(e) }
   text = io.read_text(options.block.path()) catch e { return report(2, "{e}") }
   listed = block.parse(text) catch e { return report(2, e.reason) }
   var named: Size? = none

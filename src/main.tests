@@ -794,6 +794,15 @@ test "--first is refused if it's given twice, though other options may be" with 
   })
 }
 
+test "the help shows --first, and doesn't say that it can be repeated" with scenarios {
+  with_block("", () => {
+    result = run_command("--help")
+    expect result.exit_code == 0 and result.stdout.starts_with("usage: bring-back")
+    expect result.stdout.lines()
+      .has("  --first NAME      the one building to start first, and alone")
+  })
+}
+
 test "a named building that doesn't fit is left off like any other, with a turn" with scenarios {
   with_block("Saab,A,10,25,,,\nKhoury,B,5,9,,,\nLift,A,20,{each(70, 101)},,,\n", () => {
     result = run_command("{logged} --first Lift")
