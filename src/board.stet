@@ -93,6 +93,12 @@ pub fn Board.try_close(edit self, id: Size, surge: Amps) -> Bool {
     other == id or @circuits[other] == (old @circuits)[other]
   }
 
+  // A start makes room for nobody until it has settled.
+  claim every phase: Phase {
+    most_on(@circuits, phase) >= most_on(old @circuits, phase)
+      and least_on(@circuits, phase) == least_on(old @circuits, phase)
+  }
+
   if @limits.breach(@forecast().with_start(@circuits[id].phase, surge)) is not none { return false }
   @circuits[id] = @circuits[id].told_to_close(surge)
   true

@@ -35,8 +35,14 @@ pub type Dispatcher {
   claim surges.are_floors(@floors, @buildings, @logged)
   claim every id in @queue { id < @buildings.size }
   claim every id in 0..@buildings.size { @queue.has(id) }
+  claim if @named is some(id) { id < @buildings.size }
+  // While the named building is under way, no other is. So no other switch is being told to close.
+  claim if @named is some(id) and @board.circuits[id].stage.is_busy {
+    every other, circuit in @board.circuits { other == id or not circuit.stage.is_busy }
+  }
   claim every pub method {
     @buildings == old @buildings
+      and @named == old @named
       and @floors == old @floors
       and identical(@logged, old @logged)
       and @board.limits == old @board.limits
@@ -77,6 +83,11 @@ spec fn Dispatcher.has_two_outliers(self, kind: Str) -> Bool {
 // The building is waiting, though there's room for it.
 pub spec fn Dispatcher.could_start(self, id: Size) -> Bool {
   @board.circuits[id].stage is :waiting and @board.has_room(@buildings[id].phase, @estimate(id))
+}
+
+// The named building is under way, or is waiting though there's room for it.
+spec fn Dispatcher.is_named_due(self) -> Bool {
+  @named is some(id) and (@board.circuits[id].stage.is_busy or @could_start(id))
 }
 
 // Unless it was stopped, the run doesn't finish while there's room for anyone who's waiting.
@@ -134,7 +145,7 @@ pub fn Dispatcher.new(
 ) -> Dispatcher {
   require if named is some(id) { id < buildings.size }
   claim result.buildings == buildings and result.board.limits == limits and not result.was_stopped
-  claim identical(result.logged, logged)
+  claim identical(result.logged, logged) and result.named == named
   claim every circuit in result.board.circuits { circuit.stage is :waiting }
 
   turns = buildings.map(building => logged.turn(building.name))
@@ -302,6 +313,11 @@ fn Dispatcher.learn_from(edit self, id: Size) -> List<Event> {
 fn Dispatcher.close_next_group(edit self) -> List<Event> {
   claim @has_only_cleared(old self) and @overlooks_nobody()
 
+  // Nobody goes ahead of a named building that there's room for, or starts beside it.
+  claim if (old self).is_named_due() {
+    every id, circuit in @board.circuits { @named == id or circuit == (old @board.circuits)[id] }
+  }
+
   if @was_stopped { return [] }
 
   // A surge above its prediction puts the estimates in doubt, until it settles and revises them.
@@ -316,6 +332,12 @@ fn Dispatcher.close_next_group(edit self) -> List<Event> {
 
 // The named building holds up all three phases, while it's under way or may yet start.
 fn Dispatcher.awaited(self) -> Size? {
+  claim if result is some(id) {
+    @named == id and (@board.circuits[id].stage.is_busy or @board.circuits[id].stage is :waiting)
+  } else {
+    not @is_named_due()
+  }
+
   id = try @named
   stage = @board.circuits[id].stage
   if stage.is_busy or (stage is :waiting and @could_fit_later(@lasting_loads(), id)) {
@@ -326,18 +348,27 @@ fn Dispatcher.awaited(self) -> Size? {
 }
 
 fn Dispatcher.close_alone(edit self, id: Size) -> List<Start> {
+  proved require not @was_stopped and not @has_unexpected_surge() and @named == id
+  proved require @board.circuits[id].stage.is_busy or @board.circuits[id].stage is :waiting
+  claim @has_only_cleared(old self)
+  claim every other, circuit in @board.circuits {
+    other == id or circuit == (old @board.circuits)[other]
+  }
+
+  claim if @is_finished() { identical(self, old self) and not @is_named_due() }
+
   if not @board.is_busy() and @try_close(id) is some(start) { [start] } else { [] }
 }
 
 // A building that has to wait holds up its phase, so that those behind it can't take its room.
 fn Dispatcher.close_in_order(edit self) -> List<Start> {
-  proved require not @was_stopped and not @has_unexpected_surge()
-  claim @has_only_cleared(old self)
+  proved require not @was_stopped and not @has_unexpected_surge() and not @is_named_due()
+  claim @has_only_cleared(old self) and not @is_named_due()
 
   lasting = @lasting_loads()
   var group = List<Start>(), held = List<Phase>()
   for id in @waiting() {
-    invariant @has_only_cleared(old self)
+    invariant @has_only_cleared(old self) and not @is_named_due()
 
     phase = @buildings[id].phase
     if held.has(phase) or not @could_fit_later(lasting, id) { continue }
@@ -354,7 +385,7 @@ fn Dispatcher.close_in_order(edit self) -> List<Start> {
 // When no phase's next building fits and waiting can't help, later ones may go ahead. Load on the
 // other phases may yet make room for the first in the queue, so its own phase is the last resort.
 fn Dispatcher.close_out_of_order(edit self) -> List<Start> {
-  proved require not @was_stopped and @is_finished()
+  proved require not @was_stopped and @is_finished() and not @is_named_due()
   claim @has_only_cleared(old self) and @overlooks_nobody()
 
   lasting = @lasting_loads()
@@ -362,7 +393,7 @@ fn Dispatcher.close_out_of_order(edit self) -> List<Start> {
   own_phase = @buildings[first].phase
   var group = List<Start>()
   for at, phase in Phase.all {
-    invariant @has_only_cleared(old self)
+    invariant @has_only_cleared(old self) and not @is_named_due()
     invariant if group.is_empty() { identical(self, old self) } else { not @is_finished() }
     invariant if group.is_empty() {
       every id in 0..@buildings.size {
@@ -378,8 +409,8 @@ fn Dispatcher.close_out_of_order(edit self) -> List<Start> {
 }
 
 fn Dispatcher.close_any_on(edit self, phase: Phase) -> Start? {
-  proved require not @was_stopped and not @has_unexpected_surge()
-  claim @has_only_cleared(old self)
+  proved require not @was_stopped and not @has_unexpected_surge() and not @is_named_due()
+  claim @has_only_cleared(old self) and not @is_named_due()
   claim if result is none { identical(self, old self) } else { not @is_finished() }
   claim if @is_finished() {
     every id in 0..@buildings.size { @buildings[id].phase != phase or not @could_start(id) }
@@ -398,7 +429,13 @@ fn Dispatcher.close_any_on(edit self, phase: Phase) -> Start? {
 fn Dispatcher.try_close(edit self, id: Size) -> Start? {
   proved require not @was_stopped and not @has_unexpected_surge()
   proved require id < @buildings.size and not @repeats_a_guess(id)
+  proved require not @is_named_due() or (@named == id and @is_finished())
   claim @has_only_cleared(old self)
+  claim (old self).is_named_due() or not @is_named_due()
+  claim every other, circuit in @board.circuits {
+    other == id or circuit == (old @board.circuits)[other]
+  }
+
   claim (result is none) == not (old self).could_start(id)
   claim if result is none { identical(self, old self) } else { not @is_finished() }
 
@@ -415,6 +452,7 @@ fn Dispatcher.waiting(self) -> List<Size> {
 
 // The loads that no news will take away.
 fn Dispatcher.lasting_loads(self) -> Loads {
+  claim every phase: Phase { result.on(phase) <= board.most_on(@board.circuits, phase) }
   claim if @is_finished() {
     every phase: Phase { result.on(phase) == board.most_on(@board.circuits, phase) }
   }

@@ -12,7 +12,9 @@ pub fn Logbook.new() -> Logbook { Logbook {} }
 
 pub fn Logbook.peak(self, name: Str) -> Amps { @entries.get(visible_key(name))?.peak else 0 }
 
-pub fn Logbook.turn(self, name: Str) -> Turn { @entries.get(visible_key(name))?.turn else Turn {} }
+pub fn Logbook.turn(self, name: Str) -> Turn { turn_at(@entries, visible_key(name)) }
+
+fn turn_at(entries: Map<Text, Entry>, key: Str) -> Turn { entries.get(key)?.turn else Turn {} }
 
 // What a run found out about one of its buildings.
 pub data Finding { name: Text, peak: Amps, lacked_room: Bool }
@@ -38,15 +40,54 @@ pub fn Logbook.after(self, findings: [Finding]) -> Logbook {
     }
   }
 
+  // Those who lacked room keep their order, and their ties.
+  claim every one in findings {
+    every other in findings {
+      if one.lacked_room and other.lacked_room {
+        result.turn(one.name).is_above(result.turn(other.name))
+          == @turn(one.name).is_above(@turn(other.name))
+      }
+    }
+  }
+
   highest = @highest_turn()
   dark_turns = @dark_turns(findings)
   var entries = copy @entries
-  for finding in findings {
-    edit entry = entries.get_or_insert(visible_key(finding.name), Entry { name: finding.name })
+  for at, finding in findings {
+    invariant every key: Text {
+      turn_at(entries, key) == turn_at(@entries, key)
+        or any done in findings[..at] { visible_key(done.name) == key and done.lacked_room }
+    }
+
+    invariant every done in findings[..at] {
+      key = visible_key(done.name)
+      not done.lacked_room
+        or turn_at(entries, key).number.value()
+          == highest.number.value() + 1 + count_below(dark_turns, turn_at(@entries, key))
+    }
+
+    key = visible_key(finding.name)
+    edit entry = entries.get_or_insert(key, Entry { name: finding.name })
     entry.peak = max(entry.peak, finding.peak)
     if finding.lacked_room {
-      entry.turn = highest.plus(1 + count_below(dark_turns, @turn(finding.name)))
+      entry.turn = highest.plus(1 + count_below(dark_turns, turn_at(@entries, key)))
     }
+  }
+
+  prove every one in findings {
+    every other in findings {
+      (one_key, other_key) = (visible_key(one.name), visible_key(other.name))
+      if one.lacked_room and other.lacked_room {
+        turn_at(entries, one_key).is_above(turn_at(entries, other_key))
+          == turn_at(@entries, one_key).is_above(turn_at(@entries, other_key))
+      }
+    }
+  } by {
+    counts_keep_order(
+      dark_turns,
+      turn_at(@entries, visible_key(one.name)),
+      turn_at(@entries, visible_key(other.name)),
+    )
   }
 
   Logbook { entries }
@@ -54,14 +95,40 @@ pub fn Logbook.after(self, findings: [Finding]) -> Logbook {
 
 // The old turns of the buildings that lacked room, once each and lowest first.
 fn Logbook.dark_turns(self, findings: [Finding]) -> List<Turn> {
-  var turns = findings.filter(finding => finding.lacked_room).map(finding => @turn(finding.name))
+  claim never_fall(result)
+  claim every finding in findings {
+    not finding.lacked_room or result.has(turn_at(@entries, visible_key(finding.name)))
+  }
+
+  var turns = List<Turn>()
+  for finding in findings {
+    if finding.lacked_room { turns.push(turn_at(@entries, visible_key(finding.name))) }
+  }
+
   turns.sort_with((earlier, later) => later.is_above(earlier))
   turns.dedup()
   turns
 }
 
+spec fn never_fall(turns: [Turn]) -> Bool {
+  every later in 0..turns.size {
+    every earlier in 0..later { not turns[earlier].is_above(turns[later]) }
+  }
+}
+
 fn count_below(rising: [Turn], turn: Turn) -> Size {
+  proved require never_fall(rising)
+  claim result <= rising.size
+  claim every at, other in rising { (at < result) == turn.is_above(other) }
+
   rising.partition_point(other => turn.is_above(other))
+}
+
+proof fn counts_keep_order(rising: List<Turn>, one: Turn, other: Turn) {
+  require never_fall(rising)
+  claim if rising.has(one) and rising.has(other) {
+    (count_below(rising, one) > count_below(rising, other)) == one.is_above(other)
+  }
 }
 
 fn Logbook.highest_turn(self) -> Turn {

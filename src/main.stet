@@ -65,8 +65,9 @@ fn run(
 ) -> u8 {
   // The account of this run is written once, or else the exit code says that it was lost.
   claim before io.write_stdout(bytes) {
-    any crew.restore(buildings, given, _, _, _) returned ended {
+    any crew.restore(buildings, given, _, _, first) returned ended {
       buildings == listed.buildings
+        and first == named
         and given == limits
         and bytes.starts_with(account.of(ended).text())
     }

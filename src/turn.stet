@@ -5,7 +5,11 @@ import system
 // The operator may write any number, and there has to be one more than that. So it isn't an Int.
 pub data Turn { number: Nat = Nat.zero() }
 
-pub fn Turn.is_above(self, other: Turn) -> Bool { @number.compare(other.number) > 0 }
+pub fn Turn.is_above(self, other: Turn) -> Bool {
+  claim result == (@number.value() > other.number.value())
+
+  @number.compare(other.number) > 0
+}
 
 pub fn Turn.plus(self, places: Size) -> Turn {
   claim result.number.value() == @number.value() + places
