@@ -53,6 +53,18 @@ for outage in first second; do
   cmp expected.csv log.csv || fail "the logbook is wrong after the $outage outage"
 done
 
+# The last building of the large block starts alone.
+"$PROGRAM" large.csv --limit 10000 --imbalance 300 --speed 1000 --first B2999 > account 2> progress ||
+  fail "the large block exited with $? for --first"
+head -1 progress | grep -q 'Closing b2999 (29 A on C)$' || fail "b2999 didn't start first and alone"
+sed -n 2p progress | grep -q 'b2999 settled' || fail "the others didn't wait for b2999"
+
+# With room for nobody, the large block's turns all move up by the same amount.
+awk 'BEGIN { print "name,peak,turn"; for (i = 0; i < 3000; i++) print "b" i ",0," i * 7 % 3000 }' > dark.csv
+awk -F, -v OFS=, 'NR > 1 { $3 += 3000 } 1' dark.csv > expected.csv
+"$PROGRAM" large.csv --limit 1 --imbalance 1 --log dark.csv > account 2> progress && fail "somebody had room"
+cmp expected.csv dark.csv || fail "those left off lost their order"
+
 outage() { "$PROGRAM" "$outgrown" --limit 80 --imbalance 80 --speed 10 --log "$1"; }
 
 # README.md shows these two outages.
