@@ -33,6 +33,25 @@ mistake in the options, the list or the logbook, and 3 if the account or the log
 written. Ctrl-C closes nothing more, sees out what's under way, writes any logbook and prints the
 account. A second Ctrl-C ends it at once, and leaves the logbook as it was.
 
+## One building first
+
+When one building can't wait, name it with `--first NAME`. It goes ahead of every priority and turn,
+and has the generator to itself until its start has ended. Then the run goes on as usual:
+
+    $ tmp/main examples/mar-mikhael.csv --limit 160 --imbalance 60 --first "ice cream parlor"
+       0.0s  Closing Ice cream parlor (24 A on C)
+       4.6s    Ice cream parlor settled at 8 A, after a peak of 20 A
+       4.6s  Closing Clinic (36 A on A), Care home (34 A on B), Pharmacy (20 A on B)
+       …
+
+- A name that isn't in the list, or a second `--first`, is refused with exit code 2.
+- Each of its attempts goes first and alone. If its switch is silent, the others wait until the
+  checks on it are over.
+- **It still has to fit the limits.** If its surge needs load on the other phases to balance it,
+  others go ahead a few at a time, and it starts alone as soon as it fits. If it never does, it's
+  left off like any other.
+- The logbook doesn't remember that it was named.
+
 ## The list
 
 A CSV file with a row for each building. The first four columns are required.
@@ -100,6 +119,12 @@ aside. An order to close is sent only to a building that's reported as cleared. 
 after a stop, while an unexpected surge has yet to settle, or more than three times. Until a kind
 has been measured, none is cleared while another of that kind is under way.
 
+**The named building (12).** It's proved that no other building is under way while the named one is
+being closed, checked, watched or opened again. So no other is cleared to close. It's also proved
+that whenever a group is chosen while it's waiting and there's room for it, nobody else is in that
+group. Finding the building by its name and passing it to the dispatcher are only tested, as is who
+goes ahead while it doesn't fit.
+
 **Answers and readings (3, 5).** It's proved that a switch is taken as open or closed only if that
 was its last answer, and that a call that times out is taken as no answer. Such a switch counts in
 full, and balances nothing. Its count only falls once it's found open, or is found closed and its
@@ -140,15 +165,16 @@ instead). Making it can't panic, short of a sum overflowing with trillions of bu
 of the table, which a library does, and the wording and figures in each row's last column are only
 tested.
 
-**The logbook (10).** It's proved that a run which reaches its end with `--log` saves the logbook
-once, or else the exit code is 3 (or it ends by its signal), and that no file is written in any
-other way. What's saved is the logbook that was read, with no peak lowered, and each raised only to
-its own building's highest in this run. Only a missing file is taken for empty without being read. A
-building's turn changes only if it's left waiting for lack of room in a run that wasn't stopped, and
-it's then above every turn that was logged. Reading the file's text and writing it back are only
-tested, including the rows' order and spelling, as is that the new turn is exactly one more than the
-highest. That a save is whole comes from Stet's library, and is tested with kills, power cuts and a
-failing disk.
+**The logbook (10, 13).** It's proved that a run which reaches its end with `--log` saves the
+logbook once, or else the exit code is 3 (or it ends by its signal), and that no file is written in
+any other way. What's saved is the logbook that was read, with no peak lowered, and each raised only
+to its own building's highest in this run. Only a missing file is taken for empty without being
+read. A building's turn changes only if it's left waiting for lack of room in a run that wasn't
+stopped, and it's then above every turn that was logged. Of two such buildings, the one that had the
+higher turn still has, and a tie stays a tie. Reading the file's text and writing it back are only
+tested, including the rows' order and spelling, as is that the new turns follow on from the highest
+with no gaps. That a save is whole comes from Stet's library, and is tested with kills, power cuts
+and a failing disk.
 
 **Between the tasks.** The proofs cover one building's task, and one call of the dispatcher, at a
 time. It's only tested that tasks are woken when their turn comes, that the run ends once nothing is
