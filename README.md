@@ -110,76 +110,96 @@ still take the generator past them, and the account then ends with a warning.
 
 ## What's proved, and what isn't
 
-The numbers are those of the rules in NOTES.md.
+The numbers are those of the rules in NOTES.md. The proofs are about the loads that the program
+*counts*, from its estimates and its meters. A building can really draw more, and if its meter
+doesn't answer, the program never finds out. Every switch is assumed to be open when the run begins.
 
-**Closing a switch (1, 2).** It's proved that a building is cleared to close only if, with its
-latest estimate, every phase fits its limit and the allowed imbalance, whichever of the unsettled
-buildings are drawing. The limits then keep holding for as long as no meter reads above what was set
-aside. An order to close is sent only to a building that's reported as cleared. None is cleared
-after a stop, while an unexpected surge has yet to settle, or more than three times. Until a kind
-has been measured, none is cleared while another of that kind is under way.
+**Closing a switch (1, 2).** It's proved that:
+- A switch is told to close only after its building has been cleared to start.
+- A building is cleared only if, with its latest estimate, every phase fits its limit and the
+  allowed imbalance, whichever of the unsettled buildings are drawing.
+- The counted loads then stay within the limits, as long as no meter reads above what was set aside.
+- No building is cleared after a stop, while an unexpected surge has yet to settle, or more than
+  three times.
+- Until a kind has been measured, its buildings start one at a time. When a kind counts as measured
+  is only tested.
 
-**The named building (12).** It's proved that no other building is under way while the named one is
-being closed, checked, watched or opened again. So no other is cleared to close. It's also proved
-that whenever a group is chosen while it's waiting and there's room for it, nobody else is in that
-group. Finding the building by its name and passing it to the dispatcher are only tested, as is who
-goes ahead while it doesn't fit.
+**The named building (12).** It's proved that no other building is cleared or under way while the
+named one is being closed, checked, watched or opened again. While it's waiting and there's room for
+it, nobody goes ahead of it.
 
-**Answers and readings (3, 5).** It's proved that a switch is taken as open or closed only if that
-was its last answer, and that a call that times out is taken as no answer. Such a switch counts in
-full, and balances nothing. Its count only falls once it's found open, or is found closed and its
-meter settles. A meter settles only after three equal readings in a row, and the building then
-counts for exactly that reading. Each order has a higher serial than the one before. That switches
-ignore an older order is only tested, as is that a silent one is asked again and that a steady meter
-does settle.
+Who goes ahead while it *doesn't* fit is only tested, and has known bugs (see REVIEWS.md). Naming
+such a building can leave it, or a high-priority one, without the power that it would have had.
 
-**Opening a building again.** It's proved that an order to open is sent only to a building that drew
-more than was predicted, and only if its own phase, as counted when its start ended, was over the
-limit or too far ahead.
+**Answers and readings (3, 5).** It's proved that:
+- Once a switch has had an order, it's taken as open or closed only if that was its last answer. A
+  call that times out is no answer.
+- A silent switch counts in full, and balances nothing. Its count only falls once it's found open,
+  or is found closed and its meter settles.
+- A meter settles only after three equal readings in a row, and the building then counts for exactly
+  that reading.
+- Each order to a switch has a higher number than the one before.
 
-**Room (6).** It's proved that after each decision, unless the run was stopped, either something is
-still under way or no waiting building fits. The account blames a lack of room only if there's none.
-A building that has used its three attempts is no longer waiting, so this doesn't cover it.
+It's only tested that switches ignore an older order, that a silent one is asked again, and that a
+steady meter does settle.
 
-**Estimates (7, 9, 11).** It's proved that no estimate ever falls during a run, or is below the
-listed surge or the building's logged peak. Every peak that a meter shows reaches the dispatcher,
-and the building's estimate is never again below it. When a start ends, its whole peak counts toward
-the building's share, and no share is more than its own meter has shown, rounded up. A kind's
-percentage is exactly the greatest of 100, its worst share up to 200 and its second-worst share. An
-estimate is above twice the listed surge only if the building drew that much itself, or two of its
-kind each drew more than twice theirs, both in this run or both by the logbook. The floor of a
-building that has a logged peak is exactly that peak. The exact floor of one that has none is only
-tested. So is when a kind counts as measured, and that a share doesn't count until its start has
-ended.
+**Opening a building again.** It's proved that a building is told to open only if it drew more than
+was predicted, and its own phase, as counted when its start ended, was over the limit or too far
+ahead.
+
+**Room (6).** It's proved that whenever nothing is under way, no waiting building fits, unless the
+run was stopped. The account blames a lack of room only if there's none. That means room beside
+those who were started: another order of starts might have fitted more. A building that has used its
+three attempts is no longer waiting, so this doesn't cover it.
+
+**Estimates (7, 9, 11).** It's proved that:
+- No estimate ever falls during a run. None is below the building's listed surge, its logged peak or
+  a peak that its meter has shown.
+- When a start ends, its whole peak counts toward the building's *share*, which is that peak as a
+  percentage of its listed surge. No share is more than its own meter has shown, rounded up.
+- The percentage by which a kind's surges are scaled is exactly the greatest of 100, its worst share
+  up to 200 and its second-worst share.
+- An estimate is above twice the listed surge only if the building drew that much itself, or two of
+  its kind each drew more than twice theirs, both in this run or both by the logbook.
+- The logbook raises the estimate of a building that has a logged peak no further than that peak.
+
+It's only tested exactly how far the logbook raises one that has no peak, and that a share doesn't
+count until its start has ended.
 
 **A list that never understates a surge (8).** It's proved that at least the listed surge is set
 aside for every switch that's told to close, and that the counted loads stay within the limits for
 as long as no meter reads above its building's listed surge. That the simulated generator's real
 loads then stay within them is only tested.
 
-**The account (4, 5).** It's proved that the list's names are all different, and that each has
-exactly one row. A building whose switch's position isn't known is listed neither as having power
-nor as left off. Every row goes into the table under its heading, and that text is written to
-standard output, or else the exit code is 3 (after a signal, the program ends by that signal
-instead). Making it can't panic, short of a sum overflowing with trillions of buildings. The layout
-of the table, which a library does, and the wording and figures in each row's last column are only
-tested.
+**The account (4, 5).** It's proved that:
+- The list's names are all different, and each has exactly one row, under the right heading.
+- A building whose switch's position isn't known is listed neither as having power nor as left off.
+- A run that reaches its end writes the account to standard output, or else exits with 3 (or, after
+  a signal, by that signal).
+- Making the account can't crash the program, short of a list with trillions of buildings.
 
-**The logbook (10, 13).** It's proved that a run which reaches its end with `--log` saves the
-logbook once, or else the exit code is 3 (or it ends by its signal), and that no file is written in
-any other way. What's saved is the logbook that was read, with no peak lowered, and each raised only
-to its own building's highest in this run. Only a missing file is taken for empty without being
-read. A building's turn changes only if it's left waiting for lack of room in a run that wasn't
-stopped, and it's then above every turn that was logged. Of two such buildings, the one that had the
-higher turn still has, and a tie stays a tie. Reading the file's text and writing it back are only
-tested, including the rows' order and spelling, as is that the new turns follow on from the highest
-with no gaps. That a save is whole comes from Stet's library, and is tested with kills, power cuts
-and a failing disk.
+The table's layout, and the wording and figures in each row's last column, are only tested.
 
-**Between the tasks.** The proofs cover one building's task, and one call of the dispatcher, at a
-time. It's only tested that tasks are woken when their turn comes, that the run ends once nothing is
-under way and no sooner, that Ctrl-C and the logbook reach the dispatcher, and that the account and
-the new logbook are made from the dispatcher as the run left it.
+**The logbook (10, 13).** It's proved that:
+- A run that reaches its end with `--log` saves the logbook once, or else exits with 3 (or by its
+  signal). No file is written in any other way.
+- No peak that the run began with is lowered, and one is raised only to its own building's highest
+  in this run. A peak that another run saved in the meantime isn't covered.
+- A building's turn changes only if it's left waiting for lack of room in a run that wasn't stopped,
+  and it's then above every turn that was logged.
+- Of two such buildings, the one that had the higher turn still has, and a tie stays a tie.
+
+Reading the file and writing its text are only tested. That includes the rows' order and spelling,
+and that a logbook which is damaged or can't be read is refused, not taken for empty and saved over.
+It's also only tested that the new turns have no gaps. That a save is whole comes from Stet's
+library, and is tested with kills, power cuts and a failing disk. The library doesn't promise it
+after a power cut on a FAT or exFAT disk, as most USB sticks are.
+
+**Between the parts.** The proofs cover one building's task at a time, and one decision of the
+*dispatcher*, the part that chooses who starts. It's only tested that:
+- The dispatcher is given the right list, limits, logbook and named building, and hears of Ctrl-C.
+- Tasks are woken when their turn comes, and the run ends once nothing is under way and no sooner.
+- The account and the new logbook are made from the dispatcher as the run left it.
 
 Also only tested: the rest of reading the list and the options, including which cells count as the
 same name or kind; the order of starts; the progress lines and the totals below the account; the
