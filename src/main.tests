@@ -873,3 +873,28 @@ test "the logbook doesn't remember who was named, and the rest keep their order"
       """)
   })
 }
+
+test "a list with ditto marks is refused before any switch moves" with scenarios {
+  with_priorities = """
+    name,phase,amps,surge,kind,priority
+    Saab,A,10,20,homes,
+    Khoury,B,10,20,",low
+    Care home,C,10,20,",high
+
+    """
+  in_last_column = """
+    name,phase,amps,surge,kind
+    Saab,A,10,20,homes
+    Haddad,A,10,20,homes
+    Khoury,B,10,20,"
+    Care home,C,10,20,"
+
+    """
+  (list, line) = each((with_priorities, 3), (in_last_column, 4))
+  with_list(list, () => {
+    expect run_command("{usual} --speed 10") == CommandResult {
+      exit_code: 2,
+      stderr: "bring-back: line {line}: a cell has a line break; look for a stray \" mark\n",
+    }
+  })
+}
