@@ -77,3 +77,59 @@ test "a damaged list is read or refused, and never crashes" (position: u8, byte:
   if byte is some(other) { bytes[at] = other } else { bytes.truncate(at) }
   _ = refusal(bytes.utf8_lossy())
 }
+
+// What somebody might type for a word, with no thought for how CSV treats quotes.
+table Typed | cell: Str {
+  plain     | "homes"
+  ditto     | "\""
+  opened    | "\"homes"
+  inches    | "pump 2\""
+  quoted    | "\"homes, old\""
+}
+
+test "every building that was typed is read, or the list is refused" (
+  kinds: List<Typed>,
+  is_kind_last: Bool,
+) {
+  (rest, ending) = (if is_kind_last { "" } else { ",low" }, each("\n", "\r\n"))
+  var text = "name,phase,amps,surge,kind{if is_kind_last { "" } else { ",priority" }}{ending}"
+  for id, kind in kinds { text += "b{id},A,5,9,{kind.cell}{rest}{ending}" }
+
+  listed = parse(text) catch _ {
+    expect kinds.any(kind => kind is :ditto | :opened | :inches)
+    return
+  }
+
+  expect listed.buildings.map(building => building.name)
+    == List.filled_by(kinds.size, id => "b{id}")
+}
+
+const any_line_break: [Str] = [
+  "\n",
+  "\r\n",
+  "\r",
+  "\u{b}",
+  "\u{c}",
+  "\u{85}",
+  "\u{2028}",
+  "\u{2029}",
+]
+
+test "a line break anywhere in any cell is refused, with the line where its row begins" {
+  var rows = ["name,phase,amps,surge,kind,priority", "X,A,5,9,shop,low", "Y,B,5,9,shop,low"].map(
+    row => row.split(',').map(cell => "{cell}")
+  )
+  (row, column, mark) = (each(0..3), each(0..6), each(any_line_break))
+  cell = rows[row][column]
+  at = each(0, 1, cell.size)
+  rows[row][column] = "\"{cell[..at]}{mark}{cell[at..]}\""
+
+  // A blank line comes after each row.
+  expect refusal(rows.map(cells => cells.join(",")).join("\n\n"))
+    .starts_with("line {2 * row + 1}: a cell has a line break")
+}
+
+test "a row that runs over its line is blamed, even if it isn't valid CSV" {
+  rows = each("X,A,5,\"\nY,\",5,9", "\"X,A,5,9\n\"Y\",A,5,9", "\"X\nY\",A,5\",9")
+  expect row_refusal("Saab,A,5,9\n{rows}").starts_with("line 3: a cell has a line break")
+}
