@@ -25,6 +25,7 @@
 12. While the building that `--first` names is starting, no other switch is told to close.
 13. Of two buildings that a run leaves off for lack of room, the one that had the higher turn still
     has.
+14. Every building that was typed in the list is in the account, or the list is refused.
 
 ## Other rules
 - A surge counts toward the imbalance. So a building whose surge is more than the allowed imbalance
@@ -83,10 +84,12 @@
   marks.
 - A list with an unknown column, a repeated name or a surge below its `amps` is refused before any
   switch moves.
+- So is a list with a line break anywhere in a cell, even in a heading. Unicode's other line breaks,
+  such as U+2028, count too. The message gives the line where that row begins.
 - SIGTERM and SIGHUP act as Ctrl-C does, and the program then ends by that signal.
-- The logbook is read as the list is, and names are matched as the list compares them. In `peak` and
-  `turn`, 0 or a blank means none, and a building with no row has neither. A turn has no upper
-  limit.
+- The logbook is read as the list is, apart from the check for line breaks: a CR or LF in a row is
+  refused as a bad cell. Names are matched as the list compares them. In `peak` and `turn`, 0 or a
+  blank means none, and a building with no row has neither. A turn has no upper limit.
 - A logbook that's missing, or has nothing but white space, is empty. One that can't be read, or has
   a missing or unknown column, a bad cell or a repeated name, is refused before any switch moves,
   and left untouched. The message names the file, and the line of a bad row.

@@ -54,7 +54,8 @@ and has the generator to itself until its start has ended. Then the run goes on 
 
 ## The list
 
-A CSV file with a row for each building. The first four columns are required.
+A CSV file with a row for each building. The first four columns are required. Don't type `"` as a
+ditto mark, since CSV takes it for a quote. A list with a line break in a cell is refused.
 
 | Column | Meaning |
 |-|-|

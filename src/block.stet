@@ -87,6 +87,10 @@ pub fn parse(text: Str) -> Block {
 fn read_rows(text: Str) -> Block {
   claim if succeeds { has_distinct_names(result.buildings) }
 
+  if first_broken_row(text) is some(line) {
+    fail BadList { reason: "line {line}: a cell has a line break; look for a stray \" mark" }
+  }
+
   var reader = read_header(text, required_columns, optional_columns)
   options = csv.RecordOptions { allow_missing: optional_columns, trim_cells: true }
   var block = Block {}, names = Set<Text>()
@@ -106,6 +110,23 @@ fn read_rows(text: Str) -> Block {
 
   block
 }
+
+// Returns the line on which the first row with a line break in a cell begins. CSV makes one cell of
+// all that's between two stray quotes, so such a row may have swallowed other buildings.
+fn first_broken_row(text: Str) -> Size? {
+  var reader = csv.reader(text, ',')
+  loop {
+    // A mistake on the row's own line is left for the caller to find, in its turn.
+    has_row = reader.next() catch e {
+      return if e.line > reader.line { reader.line } else { none }
+    }
+
+    if not has_row { return none }
+    if reader.row.any(cell => cell.chars.any(is_line_break)) { return reader.line }
+  }
+}
+
+fn is_line_break(c: Char) -> Bool { c is '\n'..='\r' | '\u{85}' | '\u{2028}' | '\u{2029}' }
 
 // Names and kinds are compared by what the operator can see of them. Arabic text often comes with
 // invisible direction marks, so two cells that look the same may differ by those.

@@ -38,7 +38,7 @@ test "refuses a header that lacks a column or has a stray one" {
 test "refuses a bad row, and names its line" {
   expect row_refusal("Saab,A,5,9\nSAAB ,B,5,9") == "line 3: SAAB is listed twice"
   expect row_refusal(" ,A,5,9") == "line 2: the name is blank"
-  expect row_refusal("\"a\nb\",A,5,9") == "line 2: the name has a control character"
+  expect row_refusal("a\tb,A,5,9") == "line 2: the name has a control character"
   expect row_refusal("X,A,9,5") == "line 2: surge is less than amps"
   expect row_refusal("X,D,5,9").contains("must be A, B or C")
   expect row_refusal(each("X,A,0,9", "X,A,-1,9", "X,A,2.5,9", "X,A,5,1000001", "X,A,5"))
@@ -68,7 +68,11 @@ test "cells that look alike in the list are the same name, and the same kind" {
 }
 
 test "no kind can add a line to the progress, or change how the terminal shows it" (cell: Text) {
-  expect not kind_of(cell).chars.any(c => c.is_unsafe_to_print())
+  if any_line_break.any(mark => cell.contains(mark)) {
+    expect kind_of(cell) fails BadList { .. }
+  } else {
+    expect not kind_of(cell).chars.any(c => c.is_unsafe_to_print())
+  }
 }
 
 test "a damaged list is read or refused, and never crashes" (position: u8, byte: Ascii?) {
