@@ -898,3 +898,32 @@ test "a list with ditto marks is refused before any switch moves" with scenarios
     }
   })
 }
+
+// These rows end with a kind and a priority.
+fn expect_ranked(options: Str, rows: Str, exit_code: u8, printed: Str) {
+  expect_account(options, rows.lines().map(row => "{row},,,\n").join(""), exit_code, printed)
+}
+
+test "a lift that can't start doesn't cost the clinic its power" with scenarios {
+  rows = """
+    Clinic,A,15,55,clinic,high
+    Kiosk,A,20,20,shop,low
+    Saab,B,10,20,homes,
+    Pharmacy,C,10,25,pharmacy,high
+    Lift,B,10,90,lift,high
+    """
+  expect_ranked("--limit 100 --imbalance 50", rows, 1, """
+    Has power (4)
+      Clinic    A  draws 15 A
+      Kiosk     A  draws 20 A
+      Saab      B  draws 10 A
+      Pharmacy  C  draws 10 A
+
+    Left off (1)
+      Lift  B  with its 90 A surge, phase B could lead C by 90 A (limit 50)
+
+    Load now: 35 A on A, 10 A on B, 10 A on C
+    Simulated peaks: 55 A on A, 20 A on B, 25 A on C; widest gap 45 A
+
+    """)
+}
