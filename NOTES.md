@@ -39,8 +39,16 @@
   `--limit`.
 - Each phase starts its buildings by priority, then highest turn in the logbook, then largest listed
   surge, then the list's order.
-- A building that has to wait holds up those behind it on its phase, unless it can never fit. They
-  go ahead only when nothing is starting and no phase's next building fits.
+- A building that has to wait holds up those behind it on its phase, unless the loads that are there
+  for good leave its surge no room under the limit. They go ahead only when nothing is starting and
+  no phase's next building fits. That's for the sake of the first in order that holds up its phase:
+  the first that fits starts on each of the other two phases, or failing that, on its own.
+- A building whose estimate is above the allowed imbalance holds up its phase, or has others go
+  ahead for its sake, only while it has a *way in*. That means it would come to fit if the starts
+  under way settled at their listed `amps`, and the other two phases' waiting buildings then did so
+  one by one, each time the first in order that fits. Without one, it still starts if room appears.
+- In looking ahead, a switch that's still being checked is a start under way, and a building that's
+  being opened draws nothing and isn't yet waiting.
 - The building that `--first` names comes ahead of that order, on all three phases. Each of its
   attempts begins only when nothing else is under way. The others then wait until its start has
   ended, the checks on its silent switch are over, or it has been opened again.

@@ -109,6 +109,10 @@ still take the generator past them, and the account then ends with a warning.
 - Two odd buildings can still keep their kind off.
 - Opening a building while other phases are still starting can unbalance them.
 
+A building whose surge is above `--imbalance` needs load on both other phases. Others wait for it
+only while those phases, starting in their usual order, would give it that. If they wouldn't, it
+still starts if room appears, but it may be left off, though another order might have fitted it.
+
 ## What's proved, and what isn't
 
 The numbers are those of the rules in NOTES.md. The proofs are about the loads that the program

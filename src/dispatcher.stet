@@ -4,6 +4,7 @@ import ./block { Amps, Building, Phase }
 import ./board { Board }
 import ./circuit { Circuit, News, Stage }
 import ./logbook { Logbook }
+import ./outlook { Candidate, Outlook }
 import ./supply { Breach, Forecast, Limits, Loads }
 import ./surges { Surges }
 
@@ -366,14 +367,15 @@ fn Dispatcher.close_in_order(edit self) -> List<Start> {
   claim @has_only_cleared(old self) and not @is_named_due()
 
   lasting = @lasting_loads()
-  var group = List<Start>(), held = List<Phase>()
+  var group = List<Start>(), held = List<Phase>(), ways_in = WaysIn()
   for id in @waiting() {
-    invariant @has_only_cleared(old self) and not @is_named_due()
+    invariant @has_only_cleared(old self) and not @is_named_due() and @are_current(ways_in)
 
     phase = @buildings[id].phase
-    if held.has(phase) or not @could_fit_later(lasting, id) { continue }
+    if held.has(phase) or not @is_worth_waiting_for(lasting, edit ways_in, id) { continue }
     if not @awaits_first_of_kind(id) and @try_close(id) is some(start) {
       group.push(start)
+      ways_in.clear()
     } else {
       held.push(phase)
     }
@@ -388,8 +390,7 @@ fn Dispatcher.close_out_of_order(edit self) -> List<Start> {
   proved require not @was_stopped and @is_finished() and not @is_named_due()
   claim @has_only_cleared(old self) and @overlooks_nobody()
 
-  lasting = @lasting_loads()
-  first = @waiting().first_where(id => @could_fit_later(lasting, id)) else return []
+  first = @first_worth_waiting_for() else return []
   own_phase = @buildings[first].phase
   var group = List<Start>()
   for at, phase in Phase.all {
@@ -476,6 +477,79 @@ fn Dispatcher.could_fit_later(self, lasting: Loads, id: Size) -> Bool {
   surge = @estimate(id)
   lasting.on(@buildings[id].phase) + surge <= @board.limits.per_phase
     and surge <= 2 * @board.limits.imbalance
+}
+
+// The largest surge that has a way in, for each phase that's been asked about since the board last
+// changed. Looking ahead for each building in turn would be too slow on a long list.
+type WaysIn = Map<Phase, Int>
+
+spec fn Dispatcher.fits_no_more_than(self, phase: Phase, widest: Int) -> Bool {
+  every surge: Int {
+    surge <= 0 or surge <= widest or not @board.has_room(phase, surge)
+  }
+}
+
+spec fn Dispatcher.are_current(self, ways_in: WaysIn) -> Bool {
+  every phase, widest in ways_in { @fits_no_more_than(phase, widest) }
+}
+
+// A surge above the allowed imbalance needs load on both other phases, which may never come.
+fn Dispatcher.is_worth_waiting_for(self, lasting: Loads, edit ways_in: WaysIn, id: Size) -> Bool {
+  proved require id < @buildings.size and @are_current(ways_in)
+  claim @are_current(ways_in)
+
+  // It never rules out a building that fits now.
+  claim if @could_start(id)
+      and lasting.on(@buildings[id].phase) <= board.most_on(@board.circuits, @buildings[id].phase) {
+    result
+  }
+
+  if not @could_fit_later(lasting, id) { return false }
+  (phase, surge) = (@buildings[id].phase, @estimate(id))
+  surge <= @board.limits.imbalance or surge <= ways_in.get_or_insert_by(phase, () => @way_in(phase))
+}
+
+fn Dispatcher.first_worth_waiting_for(self) -> Size? {
+  claim if result is some(id) {
+    id < @buildings.size
+  } else {
+    every id in 0..@buildings.size { not @could_start(id) }
+  }
+
+  (lasting, waiting) = (@lasting_loads(), @waiting())
+  var ways_in = WaysIn()
+  for at, id in waiting {
+    invariant @are_current(ways_in) and every earlier in waiting[..at] { not @could_start(earlier) }
+
+    if @is_worth_waiting_for(lasting, edit ways_in, id) { return id }
+  }
+
+  none
+}
+
+// A building that fits now has its way in, whatever the outlook.
+fn Dispatcher.way_in(self, phase: Phase) -> Int {
+  claim @fits_no_more_than(phase, result)
+
+  max(@board.limits.room(@board.forecast()).on(phase), @outlook().way_in(phase))
+}
+
+// The starts under way have settled, and a building that's being opened draws nothing.
+fn Dispatcher.outlook(self) -> Outlook {
+  var forecast = Forecast {}, waiting = List<Candidate>()
+  for id in @queue {
+    (building, circuit) = (@buildings[id], @board.circuits[id])
+    Building { phase, amps, .. } = building
+    match circuit.stage {
+      :waiting => waiting.push(Candidate { phase, amps, estimate: @estimate(id) })
+      :closing | :silent | :starting => forecast = forecast.with_settled(phase, amps)
+      :on => forecast = forecast.with_settled(phase, circuit.steady)
+      :unmetered | :unreachable => forecast = forecast.with_start(phase, circuit.most())
+      :opening | :given_up => {}
+    }
+  }
+
+  Outlook { limits: @board.limits, forecast, waiting }
 }
 
 // The first building of a kind starts without the others, so that a wrong guess is made only once.

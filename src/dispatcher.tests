@@ -327,3 +327,44 @@ test "a named building that was opened again goes alone once more, when there's 
   expect dispatcher.settle(3, 25, 20) == "lift 45"
   expect dispatcher.settle(0, 45, 40) == "clinic 5"
 }
+
+// The lift needs 20 A on both B and C.
+fn behind_a_lift() -> List<Building> {
+  [
+    urgent(listed("lift", :a, 10, 50)),
+    listed("kiosk", :a, 5, 5),
+    listed("bakery", :b, 20, 25),
+    listed("school", :c, 20, 25),
+  ]
+}
+
+test "a large surge holds up its phase only while the starts under way could balance it" {
+  var dispatcher = Dispatcher.new(behind_a_lift(), Limits { per_phase: 100, imbalance: 30 })
+  expect closed(dispatcher.begin()) == "bakery 25, school 25"
+  expect closed(dispatcher.hear(3, :no_answer)) == ""
+
+  if each(false, true) {
+    expect closed(dispatcher.hear(3, :no_answer)) == "kiosk 5"
+  } else {
+    _ = dispatcher.hear(3, :found_closed)
+    expect closed(dispatcher.hear(3, each(News.never_settled, News.settled(19)))) == "kiosk 5"
+  }
+}
+
+test "a large surge with no way in still starts if room appears" {
+  var buildings = behind_a_lift()
+  buildings[3].amps = 5
+  var dispatcher = Dispatcher.new(buildings, Limits { per_phase: 100, imbalance: 30 })
+  expect closed(dispatcher.begin()) == "bakery 25, school 25, kiosk 5"
+  expect dispatcher.settle(1, 5, 5) == "" and dispatcher.settle(2, 25, 25) == ""
+  expect dispatcher.settle(3, 25, 25) == "lift 50"
+}
+
+test "a way in goes by the estimate, and not the listed surge" {
+  var buildings = behind_a_lift()
+  buildings[0].surge = 30
+  limits = Limits { per_phase: 100, imbalance: 30 }
+  (logged, group) = each((50, "bakery 25, school 25"), (51, "bakery 25, school 25, kiosk 5"))
+  var dispatcher = Dispatcher.new(buildings, limits, log_of("lift,{logged},"))
+  expect closed(dispatcher.begin()) == group
+}

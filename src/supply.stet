@@ -42,6 +42,10 @@ pub fn Forecast.with_start(self, phase: Phase, surge: Int) -> Forecast {
   Forecast { least: @least, most: @most.plus(phase, surge) }
 }
 
+pub fn Forecast.with_settled(self, phase: Phase, amps: Int) -> Forecast {
+  Forecast { least: @least.plus(phase, amps), most: @most.plus(phase, amps) }
+}
+
 pub type Breach =
   | overload(phase: Phase, load: Int)
   | imbalance(ahead: Phase, behind: Phase, gap: Int)
@@ -85,6 +89,23 @@ pub fn Limits.breach(self, forecast: Forecast) -> Breach? {
   }
 
   widest
+}
+
+// The largest surge that fits on each phase.
+pub fn Limits.room(self, forecast: Forecast) -> Loads {
+  claim every phase: Phase {
+    every surge: PositiveAmps {
+      (surge <= result.on(phase)) == allows(self, forecast.with_start(phase, surge))
+    }
+  }
+
+  if @breach(forecast) is not none { return Loads {} }
+  Forecast { least, most } = forecast
+  Loads {
+    a: min(@per_phase, min(least.b, least.c) + @imbalance) - most.a,
+    b: min(@per_phase, min(least.a, least.c) + @imbalance) - most.b,
+    c: min(@per_phase, min(least.a, least.b) + @imbalance) - most.c,
+  }
 }
 
 // Whether this phase could be over its limit, or too far ahead of another.
