@@ -927,3 +927,31 @@ test "a lift that can't start doesn't cost the clinic its power" with scenarios 
 
     """)
 }
+
+test "a kiosk doesn't pass a hospice that waits for the first of its kind" with scenarios {
+  rows = """
+    Pumps,A,20,50,pumps,high
+    Mill,B,20,50,mill,high
+    Lift,C,20,50,lift,high
+    Care home,B,20,30,homes,high
+    Hospice,C,20,30,homes,high
+    Kiosk,C,25,25,shop,low
+    Barber,A,10,10,barber,low
+    """
+  expect_ranked("--limit 50 --imbalance 40", rows, 1, """
+    Has power (5)
+      Pumps      A  draws 20 A
+      Care home  B  draws 20 A
+      Hospice    C  draws 20 A
+      Kiosk      C  draws 25 A
+      Barber     A  draws 10 A
+
+    Left off (2)
+      Mill  B  with its 50 A surge, phase B could reach 70 A (limit 50)
+      Lift  C  with its 50 A surge, phase C could reach 95 A (limit 50)
+
+    Load now: 30 A on A, 20 A on B, 45 A on C
+    Simulated peaks: 50 A on A, 30 A on B, 45 A on C; widest gap 30 A
+
+    """)
+}
