@@ -91,6 +91,15 @@ spec fn Dispatcher.is_named_due(self) -> Bool {
   @named is some(id) and (@board.circuits[id].stage.is_busy or @could_start(id))
 }
 
+// There's no room for anyone who's waiting ahead of this building on its phase.
+spec fn Dispatcher.passes_nobody(self, id: Size) -> Bool {
+  any place in 0..@queue.size {
+    @queue[place] == id and every ahead in 0..place {
+      @buildings[@queue[ahead]].phase != @buildings[id].phase or not @could_start(@queue[ahead])
+    }
+  }
+}
+
 // Unless it was stopped, the run doesn't finish while there's room for anyone who's waiting.
 pub spec fn Dispatcher.overlooks_nobody(self) -> Bool {
   @was_stopped or not @is_finished() or every id in 0..@buildings.size { not @could_start(id) }
@@ -431,6 +440,7 @@ fn Dispatcher.try_close(edit self, id: Size) -> Start? {
   proved require not @was_stopped and not @has_unexpected_surge()
   proved require id < @buildings.size and not @repeats_a_guess(id)
   proved require not @is_named_due() or (@named == id and @is_finished())
+  proved require @named == id or @passes_nobody(id)
   claim @has_only_cleared(old self)
   claim (old self).is_named_due() or not @is_named_due()
   claim every other, circuit in @board.circuits {

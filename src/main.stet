@@ -8,7 +8,9 @@ import system
 import tasks
 import ./account
 import ./block { Amps, BadList, Block, PositiveAmps }
+import ./board
 import ./crew
+import ./dispatcher
 import ./logbook { Logbook }
 import ./pace { Pace, Speed }
 import ./radio { Radio, Simulation }
@@ -18,6 +20,9 @@ import ./switches { Switches }
 
 // Nothing else can reach a switch, so `attend`'s claim covers every order.
 claim never uses Switches except [crew.attend]
+
+// Nothing else can clear a building to start, so what `try_close` requires holds of every start.
+claim never uses board.Board.try_close except [dispatcher.Dispatcher.try_close]
 
 // A file is only ever replaced whole, and only by `run`.
 claim never uses files except [files.read, io.save]

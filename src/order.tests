@@ -9,19 +9,19 @@ data Outage { buildings: List<Building>, limits: Limits, slowness: List<Int> }
 
 // Order only matters when room is tight, so many of the surges are above the allowed imbalance.
 fn draw_outage(edit rng: random.Rng) -> Outage {
-  buildings = List.filled_by(2 + rng.below(9), id => {
-    amps = 5 + 5 * rng.below(5)
+  limits = Limits { per_phase: 50 + 10 * rng.below(8), imbalance: 25 + 5 * rng.below(4) }
+  buildings = List.filled_by(2 + rng.below(11), id => {
+    (amps, is_large) = (5 + 5 * rng.below(5), rng.below(5) < 2)
     Building {
       name: "{id}",
       phase: Phase.all[rng.below(3)],
       amps,
-      surge: amps + 5 * rng.below(if rng.below(3) == 0 { 11 } else { 4 }),
-      kind: "{id}",
-      priority: Priority.all[rng.below(3)],
+      surge: if is_large { limits.imbalance + 5 * rng.below(6) } else { amps + 5 * rng.below(3) },
+      kind: if rng.below(2) == 0 { "homes" } else { "{id}" },
+      priority: Priority.all[rng.below(if is_large { 2 } else { 3 })],
     }
   })
 
-  limits = Limits { per_phase: 50 + 10 * rng.below(8), imbalance: 25 + 5 * rng.below(4) }
   Outage { buildings, limits, slowness: buildings.map(_ => rng.below(100)) }
 }
 
@@ -109,9 +109,14 @@ fn Model.holds_up_its_phase(self, id: Int) -> Bool {
   @settled_on(building.phase) + building.surge <= @outage.limits.per_phase
 }
 
+fn Model.awaits_first_of_kind(self, id: Int) -> Bool {
+  alike = ids(@outage.buildings).filter(other => @building(other).kind == @building(id).kind)
+  alike.any(other => @states[other] is :starting) and not alike.any(other => @states[other] is :on)
+}
+
 fn Model.start_first_that_fits(edit self, phase: Phase) {
   id = @queue().first_where(id => @building(id).phase == phase and @fits(id)) else return
-  @states[id] = :starting
+  if not @awaits_first_of_kind(id) { @states[id] = :starting }
 }
 
 fn Model.go_ahead_of(edit self, id: Int) {
@@ -127,7 +132,7 @@ fn Model.start_group(edit self) {
   var held = List<Phase>()
   for id in @queue() {
     if held.has(@building(id).phase) { continue }
-    if @fits(id) {
+    if @fits(id) and not @awaits_first_of_kind(id) {
       @states[id] = :starting
     } else if @holds_up_its_phase(id) {
       held.push(@building(id).phase)
