@@ -26,6 +26,7 @@
 13. Of two buildings that a run leaves off for lack of room, the one that had the higher turn still
     has.
 14. Every building that was typed in the list is in the account, or the list is refused.
+15. Nobody but the named building passes one that fits and is ahead of them on their phase.
 
 ## Other rules
 - A surge counts toward the imbalance. So a building whose surge is more than the allowed imbalance
@@ -59,7 +60,8 @@
   list, and the message then repeats the name. Neither the account nor the logbook says who was
   named.
 - The first building of a kind starts without the rest of its kind, whatever the logbook holds. If
-  its switch is silent, they wait until the checks on it are over. Blank kinds are one kind.
+  its switch is silent, they wait until the checks on it are over. Blank kinds are one kind. A
+  building that fits, and waits only for the first of its kind, keeps its place.
 - When a start ends, its share is its peak as a percentage of its listed surge, rounded up. What it
   settles at, or whether it settles, makes no difference. A building that starts more than once has
   one share, its worst.

@@ -377,9 +377,14 @@ fn Dispatcher.close_in_order(edit self) -> List<Start> {
 
   lasting = @lasting_loads()
   var group = List<Start>(), held = List<Phase>(), ways_in = WaysIn()
-  for id in @waiting() {
+  for place in 0..@queue.size {
     invariant @has_only_cleared(old self) and not @is_named_due() and @are_current(ways_in)
+    invariant every phase: Phase { lasting.on(phase) <= board.most_on(@board.circuits, phase) }
+    invariant every ahead in 0..place {
+      held.has(@buildings[@queue[ahead]].phase) or not @could_start(@queue[ahead])
+    }
 
+    id = @queue[place]
     phase = @buildings[id].phase
     if held.has(phase) or not @is_worth_waiting_for(lasting, edit ways_in, id) { continue }
     if not @awaits_first_of_kind(id) and @try_close(id) is some(start) {
@@ -427,13 +432,12 @@ fn Dispatcher.close_any_on(edit self, phase: Phase) -> Start? {
   }
 
   forecast = @board.forecast()
-  chosen = try @waiting().first_where(id => {
-    @buildings[id].phase == phase
-      and @obstacle(forecast, id) is none
-      and not @awaits_first_of_kind(id)
+  chosen = try @queue.first_where(id => {
+    @is_waiting(id) and @buildings[id].phase == phase and @obstacle(forecast, id) is none
   })
 
-  @try_close(chosen)
+  // One that waits only for the first of its kind keeps its place.
+  if @awaits_first_of_kind(chosen) { none } else { @try_close(chosen) }
 }
 
 fn Dispatcher.try_close(edit self, id: Size) -> Start? {
@@ -447,6 +451,10 @@ fn Dispatcher.try_close(edit self, id: Size) -> Start? {
     other == id or circuit == (old @board.circuits)[other]
   }
 
+  claim every other in 0..@buildings.size {
+    (old self).could_start(other) or not @could_start(other)
+  }
+
   claim (result is none) == not (old self).could_start(id)
   claim if result is none { identical(self, old self) } else { not @is_finished() }
 
@@ -455,11 +463,7 @@ fn Dispatcher.try_close(edit self, id: Size) -> Start? {
   Start { name: @buildings[id].name, phase: @buildings[id].phase, surge }
 }
 
-fn Dispatcher.waiting(self) -> List<Size> {
-  claim every id in 0..@buildings.size { result.has(id) == (@board.circuits[id].stage is :waiting) }
-
-  @queue.filter(id => @board.circuits[id].stage is :waiting)
-}
+fn Dispatcher.is_waiting(self, id: Size) -> Bool { @board.circuits[id].stage is :waiting }
 
 // The loads that no news will take away.
 fn Dispatcher.lasting_loads(self) -> Loads {
@@ -514,7 +518,7 @@ fn Dispatcher.is_worth_waiting_for(self, lasting: Loads, edit ways_in: WaysIn, i
     result
   }
 
-  if not @could_fit_later(lasting, id) { return false }
+  if not @is_waiting(id) or not @could_fit_later(lasting, id) { return false }
   (phase, surge) = (@buildings[id].phase, @estimate(id))
   surge <= @board.limits.imbalance or surge <= ways_in.get_or_insert_by(phase, () => @way_in(phase))
 }
@@ -526,10 +530,10 @@ fn Dispatcher.first_worth_waiting_for(self) -> Size? {
     every id in 0..@buildings.size { not @could_start(id) }
   }
 
-  (lasting, waiting) = (@lasting_loads(), @waiting())
+  lasting = @lasting_loads()
   var ways_in = WaysIn()
-  for at, id in waiting {
-    invariant @are_current(ways_in) and every earlier in waiting[..at] { not @could_start(earlier) }
+  for place, id in @queue {
+    invariant @are_current(ways_in) and every ahead in @queue[..place] { not @could_start(ahead) }
 
     if @is_worth_waiting_for(lasting, edit ways_in, id) { return id }
   }
