@@ -955,3 +955,82 @@ test "a kiosk doesn't pass a hospice that waits for the first of its kind" with 
 
     """)
 }
+
+test "naming a cold store that needs balance doesn't leave it dark" with scenarios {
+  rows = """
+    Cold store,A,20,60,cold,high
+    Saab,B,20,25,homes,
+    Khoury,C,20,40,homes,
+    Kiosk,C,10,10,shop,low
+    """
+  expect_ranked("--limit 160 --imbalance 40 --first 'Cold store'", rows, 0, """
+    Has power (4)
+      Cold store  A  draws 20 A
+      Saab        B  draws 20 A
+      Khoury      C  draws 20 A
+      Kiosk       C  draws 10 A
+
+    Load now: 20 A on A, 20 A on B, 30 A on C
+    Simulated peaks: 60 A on A, 25 A on B, 40 A on C; widest gap 40 A
+
+    """)
+}
+
+test "the others start as usual if going ahead wouldn't bring the named one on" with scenarios {
+  rows = """
+    Cold store,C,16,44,shop,high
+    Pharmacy,B,12,28,shop,high
+    Bakery,A,13,30,shop,normal
+    Barber,A,4,13,shop,low
+    Rizk house,B,4,6,homes,low
+    """
+  expect_ranked("--limit 160 --imbalance 30 --first 'Cold store'", rows, 0, """
+    Has power (5)
+      Cold store  C  draws 16 A
+      Pharmacy    B  draws 12 A
+      Bakery      A  draws 13 A
+      Barber      A  draws 4 A
+      Rizk house  B  draws 4 A
+
+    Load now: 17 A on A, 16 A on B, 16 A on C
+    Simulated peaks: 30 A on A, 28 A on B, 44 A on C; widest gap 30 A
+
+    """)
+}
+
+test "naming a lift that can never fit doesn't cost the clinic its power" with scenarios {
+  rows = """
+    Lift,A,10,60,lift,low
+    Clinic,B,20,50,clinic,high
+    Kiosk,B,15,15,shop,low
+    Saab,A,10,20,homes,
+    Khoury,C,10,20,flats,
+    """
+  expect_ranked("--limit 60 --imbalance 40 --first Lift", rows, 1, """
+    Has power (4)
+      Clinic  B  draws 20 A
+      Kiosk   B  draws 15 A
+      Saab    A  draws 10 A
+      Khoury  C  draws 10 A
+
+    Left off (1)
+      Lift  A  with its 60 A surge, phase A could reach 70 A (limit 60)
+
+    Load now: 10 A on A, 35 A on B, 10 A on C
+    Simulated peaks: 20 A on A, 50 A on B, 20 A on C; widest gap 40 A
+
+    """)
+}
+
+const example: Str = embed "../examples/mar-mikhael.csv"
+
+test "naming the example's lift holds up neither its clinic nor anyone else" with scenarios {
+  with_list(example, () => {
+    command = "block.csv --limit 160 --imbalance 70"
+    result = run_command("{command} --first 'Hotel lift'")
+    expect result.stderr.lines()[0] == run_command(command).stderr.lines()[0]
+    line = result.stderr.lines().first_where(line => line.contains("Clinic settled")) else ""
+    expect line[..6].trim().to_float() is some(seconds) and seconds < 6.0
+    expect result.stdout.contains("Hotel lift  A  with its 140 A surge")
+  })
+}
