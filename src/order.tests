@@ -5,7 +5,7 @@ import ./dispatcher { Dispatcher }
 import ./supply { Limits }
 
 // Of the starts that are under way, the one with the lowest `slowness` ends next.
-data Outage { buildings: List<Building>, limits: Limits, slowness: List<Int> }
+data Outage { buildings: List<Building>, limits: Limits, slowness: List<Int>, named: Size? = none }
 
 // Order only matters when room is tight, so many of the surges are above the allowed imbalance.
 fn draw_outage(edit rng: random.Rng) -> Outage {
@@ -34,7 +34,7 @@ fn draw_outages(seed: u64) -> List<Outage> {
 
 // Who is under way at the beginning, and then after each start has ended.
 fn Outage.history(self) -> List<List<Int>> {
-  var dispatcher = Dispatcher.new(@buildings, @limits), history = List<List<Int>>()
+  var dispatcher = Dispatcher.new(@buildings, @limits, named: @named), history = List<List<Int>>()
   _ = dispatcher.begin()
   loop {
     under_way = ids(@buildings).filter(id => dispatcher.stage_of(id).is_busy)
@@ -56,6 +56,21 @@ test "a building that the other phases could never balance changes nobody's star
       surge = outage.limits.imbalance + balance + 1
       lift = Building { name: "lift", phase, amps: 10, surge, kind: "lift", priority: :high }
       expect Outage { ..outage, buildings: outage.buildings + [lift] }.history() == outage.history()
+    }
+  }
+}
+
+fn Outage.naming(self, id: Int) -> Outage { Outage { ..self, named: Size(id) } }
+
+test "naming a building never costs it its power, and changes nothing if it stays off" (seed: u64) {
+  for outage in draw_outages(seed) {
+    usual = outage.history()
+    for id in ids(outage.buildings) {
+      history = outage.naming(id).history()
+      if not history.any(under_way => under_way.has(id)) {
+        expect not usual.any(under_way => under_way.has(id))
+        expect history == usual
+      }
     }
   }
 }
@@ -128,7 +143,26 @@ fn Model.go_ahead_of(edit self, id: Int) {
   if not @states.has(:starting) { @start_first_that_fits(own_phase) }
 }
 
+fn Model.would_bring_on(self, id: Int) -> Bool {
+  var future = @settled()
+  while not future.fits(id) {
+    future.go_ahead_of(id)
+    if not future.states.has(:starting) { return false }
+    future = future.settled()
+  }
+
+  true
+}
+
 fn Model.start_group(edit self) {
+  if @outage.named is some(id) and @states[id] is not :on {
+    if @states[id] is :starting or @would_bring_on(id) {
+      if @states.has(:starting) { return }
+      if @fits(id) { @states[id] = :starting } else { @go_ahead_of(id) }
+      return
+    }
+  }
+
   var held = List<Phase>()
   for id in @queue() {
     if held.has(@building(id).phase) { continue }
@@ -161,4 +195,11 @@ fn Outage.plain_history(self) -> List<List<Int>> {
 
 test "the order of starts agrees with a plain model" (seed: u64) {
   for outage in draw_outages(seed) { expect outage.history() == outage.plain_history() }
+}
+
+test "the order of starts agrees with a plain model, when the largest surge is named" (seed: u64) {
+  for usual in draw_outages(seed) {
+    largest = usual.buildings.find_max_by(building => building.surge) else continue
+    expect usual.naming(largest).history() == usual.naming(largest).plain_history()
+  }
 }
