@@ -1,9 +1,9 @@
 # Notes
 
 ## Open questions
-- Should the others go on waiting for a `--first` building that doesn't fit? It may need load on the
-  other phases to balance its surge, and waiting would then leave the whole block dark, against
-  rule 6. So they go ahead, a few at a time, and it starts alone as soon as it fits.
+- Does a `--first` building also need a way in, before others go ahead for its sake? Going ahead
+  may load its own phase too, so it can bring on one that has no way in. It's taken not to: for the
+  named building, the only test is whether going ahead would bring it on.
 
 ## Rules that must always hold
 1. A switch closes only if the predicted load, surges included, fits its phase's limit.
@@ -27,6 +27,8 @@
     has.
 14. Every building that was typed in the list is in the account, or the list is refused.
 15. Nobody but the named building passes one that fits and is ahead of them on their phase.
+16. On a true list with no faults, timing aside, naming a building never costs it its power. If it's
+    left off anyway, naming it changes nobody's.
 
 ## Other rules
 - A surge counts toward the imbalance. So a building whose surge is more than the allowed imbalance
@@ -54,8 +56,10 @@
   attempts begins only when nothing else is under way. The others then wait until its start has
   ended, the checks on its silent switch are over, or it has been opened again.
 - If the named building doesn't fit yet, one building may go ahead on each of the other two phases,
-  or failing that, one on its own. It's tried again when those starts have ended. If it can never
-  fit, it holds nobody up, and it's left off like any other.
+  or failing that, one on its own. It's tried again when those starts have ended. That's done only
+  while it would bring the building on, going by the current estimates and the listed `amps`.
+- Otherwise the others start exactly as if nobody were named, with the named building in its usual
+  place. That's judged afresh after all news. Either way, it starts alone as soon as it fits.
 - `--first` is refused before any switch moves if it's given twice, or if its name isn't in the
   list, and the message then repeats the name. Neither the account nor the logbook says who was
   named.

@@ -48,8 +48,9 @@ and has the generator to itself until its start has ended. Then the run goes on 
 - Each of its attempts goes first and alone. If its switch is silent, the others wait until the
   checks on it are over.
 - **It still has to fit the limits.** If its surge needs load on the other phases to balance it,
-  others go ahead a few at a time, and it starts alone as soon as it fits. If it never does, it's
-  left off like any other.
+  others go ahead a few at a time, but only while that would bring it on. Otherwise they start as if
+  nobody were named. Either way, it starts alone as soon as it fits. If it never does, it's left off
+  like any other.
 - The logbook doesn't remember that it was named.
 
 ## The list
@@ -133,8 +134,8 @@ doesn't answer, the program never finds out. Every switch is assumed to be open 
 named one is being closed, checked, watched or opened again. While it's waiting and there's room for
 it, nobody goes ahead of it.
 
-Who goes ahead while it *doesn't* fit is only tested, and has known bugs (see REVIEWS.md). Naming
-such a building can leave it, or a high-priority one, without the power that it would have had.
+Who goes ahead while it *doesn't* fit is only tested. So is rule 16, that naming a building never
+costs it its power, and changes nobody's if it's left off anyway.
 
 **Answers and readings (3, 5).** It's proved that:
 - Once a switch has had an order, it's taken as open or closed only if that was its last answer. A

@@ -145,8 +145,9 @@ spec fn Dispatcher.has_only_cleared(self, before: Dispatcher) -> Bool {
     and every id in 0..@buildings.size { @is_same_or_cleared(before, id) }
 }
 
-// The named building heads the queue. Within a priority, whoever has been dark longest goes first.
-// After that the largest surges do, while there's still room for them.
+// Within a priority, whoever has been dark longest goes first. After that the largest surges do,
+// while there's still room for them. The named building has its usual place, for when it isn't
+// awaited.
 pub fn Dispatcher.new(
   buildings: [Building],
   limits: Limits,
@@ -161,9 +162,7 @@ pub fn Dispatcher.new(
   turns = buildings.map(building => logged.turn(building.name))
   var queue = List.filled_by(buildings.size, id => Size(id))
   queue.sort_with((id, other) => {
-    if named == id or named == other {
-      named != other
-    } else if buildings[id].priority != buildings[other].priority {
+    if buildings[id].priority != buildings[other].priority {
       Int(buildings[id].priority) < Int(buildings[other].priority)
     } else if turns[id] != turns[other] {
       turns[id].is_above(turns[other])
@@ -335,12 +334,17 @@ fn Dispatcher.close_next_group(edit self) -> List<Event> {
     return []
   }
 
-  var group = if @awaited() is some(id) { @close_alone(id) } else { @close_in_order() }
-  if not @board.is_busy() { group = @close_out_of_order() }
+  awaited = @awaited()
+  var group = if awaited is some(id) { @close_alone(id) } else { @close_in_order() }
+  if not @board.is_busy() and (awaited else @first_worth_waiting_for()) is some(first) {
+    group = @close_ahead_of(first)
+  }
+
   if group.is_empty() { [] } else { [:closing(group)] }
 }
 
-// The named building holds up all three phases, while it's under way or may yet start.
+// The named building holds up all three phases while it's under way, or waiting for it would bring
+// it on. Otherwise it's like any other.
 fn Dispatcher.awaited(self) -> Size? {
   claim if result is some(id) {
     @named == id and (@board.circuits[id].stage.is_busy or @board.circuits[id].stage is :waiting)
@@ -350,11 +354,17 @@ fn Dispatcher.awaited(self) -> Size? {
 
   id = try @named
   stage = @board.circuits[id].stage
-  if stage.is_busy or (stage is :waiting and @could_fit_later(@lasting_loads(), id)) {
-    id
-  } else {
-    none
-  }
+  if stage.is_busy or (stage is :waiting and @can_be_brought_on(id)) { id } else { none }
+}
+
+fn Dispatcher.can_be_brought_on(self, id: Size) -> Bool {
+  proved require id < @buildings.size
+  claim if @could_start(id) { result }
+
+  if @obstacle(@board.forecast(), id) is none { return true }
+  @could_fit_later(@lasting_loads(), id)
+    and @outlook()
+      .brings_on(@buildings[id].phase, @estimate(id), kind => @surges.has_measured(kind))
 }
 
 fn Dispatcher.close_alone(edit self, id: Size) -> List<Start> {
@@ -399,12 +409,11 @@ fn Dispatcher.close_in_order(edit self) -> List<Start> {
 }
 
 // When no phase's next building fits and waiting can't help, later ones may go ahead. Load on the
-// other phases may yet make room for the first in the queue, so its own phase is the last resort.
-fn Dispatcher.close_out_of_order(edit self) -> List<Start> {
+// other phases may yet make room for the one they pass, so its own phase is the last resort.
+fn Dispatcher.close_ahead_of(edit self, first: Size) -> List<Start> {
   proved require not @was_stopped and @is_finished() and not @is_named_due()
   claim @has_only_cleared(old self) and @overlooks_nobody()
 
-  first = @first_worth_waiting_for() else return []
   own_phase = @buildings[first].phase
   var group = List<Start>()
   for at, phase in Phase.all {
@@ -550,20 +559,23 @@ fn Dispatcher.way_in(self, phase: Phase) -> Int {
 
 // The starts under way have settled, and a building that's being opened draws nothing.
 fn Dispatcher.outlook(self) -> Outlook {
-  var forecast = Forecast {}, waiting = List<Candidate>()
+  var forecast = Forecast {}, waiting = List<Candidate>(), kinds_under_way = List<Str>()
   for id in @queue {
     (building, circuit) = (@buildings[id], @board.circuits[id])
-    Building { phase, amps, .. } = building
+    Building { phase, amps, kind, .. } = building
     match circuit.stage {
-      :waiting => waiting.push(Candidate { phase, amps, estimate: @estimate(id) })
-      :closing | :silent | :starting => forecast = forecast.with_settled(phase, amps)
+      :waiting => waiting.push(Candidate { phase, amps, estimate: @estimate(id), kind })
+      :closing | :silent | :starting => {
+        forecast = forecast.with_settled(phase, amps)
+        kinds_under_way.push(kind)
+      }
       :on => forecast = forecast.with_settled(phase, circuit.steady)
       :unmetered | :unreachable => forecast = forecast.with_start(phase, circuit.most())
       :opening | :given_up => {}
     }
   }
 
-  Outlook { limits: @board.limits, forecast, waiting }
+  Outlook { limits: @board.limits, forecast, waiting, kinds_under_way }
 }
 
 // The first building of a kind starts without the others, so that a wrong guess is made only once.

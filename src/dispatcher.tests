@@ -368,3 +368,21 @@ test "a way in goes by the estimate, and not the listed surge" {
   var dispatcher = Dispatcher.new(buildings, limits, log_of("lift,{logged},"))
   expect closed(dispatcher.begin()) == group
 }
+
+test "the others stop going ahead of a named building once that can't bring it on" {
+  buildings = behind_a_lift() + [listed("barber", :a, 5, 5), listed("cafe", :b, 5, 5)]
+  var dispatcher = Dispatcher.new(buildings, Limits { per_phase: 100, imbalance: 30 }, named: 0)
+  expect closed(dispatcher.begin()) == "bakery 25, school 25"
+  expect closed(dispatcher.hear(3, :no_answer)) == ""
+  expect closed(dispatcher.hear(3, :no_answer)) == "kiosk 5, barber 5, cafe 5"
+}
+
+test "a named building that wasn't awaited still starts alone if room appears" {
+  var buildings = behind_a_lift() + [listed("cafe", :b, 5, 10)]
+  buildings[3].amps = 5
+  var dispatcher = Dispatcher.new(buildings, Limits { per_phase: 100, imbalance: 30 }, named: 0)
+  expect closed(dispatcher.begin()) == "bakery 25, school 25, kiosk 5"
+  expect dispatcher.settle(3, 25, 25) == "" and dispatcher.settle(2, 25, 25) == ""
+  expect dispatcher.settle(1, 5, 5) == "lift 50"
+  expect dispatcher.settle(0, 50, 10) == "cafe 10"
+}
