@@ -1034,3 +1034,24 @@ test "naming the example's lift holds up neither its clinic nor anyone else" wit
     expect result.stdout.contains("Hotel lift  A  with its 140 A surge")
   })
 }
+
+test "a name that's pasted with a no-break space keeps its logged peak" with scenarios {
+  list = """
+    name,phase,amps,surge,kind,real_surge
+    Bakery,A,10,30,shop,50
+    Water\u{a0}pumps,A,10,30,pumps,60
+    """
+  with_list(list, () => {
+    write_file("log.csv", log_header + "Bakery,50,0\nWater pumps,60,0\n")
+    expect_run("block.csv --limit 80 --imbalance 80", 0, """
+      Has power (2)
+        Bakery       A  draws 10 A
+        Water\u{a0}pumps  A  draws 10 A
+
+      Load now: 20 A on A, 0 A on B, 0 A on C
+      Simulated peaks: 70 A on A, 0 A on B, 0 A on C; widest gap 70 A
+
+      """)
+    expect_log("Bakery,50,0\nWater pumps,60,0\n")
+  })
+}
