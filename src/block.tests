@@ -137,3 +137,27 @@ test "a row that runs over its line is blamed, even if it isn't valid CSV" {
   rows = each("X,A,5,\"\nY,\",5,9", "\"X,A,5,9\n\"Y\",A,5,9", "\"X\nY\",A,5\",9")
   expect row_refusal("Saab,A,5,9\n{rows}").starts_with("line 3: a cell has a line break")
 }
+
+// Every space that Unicode has, apart from the line breaks.
+const any_space = " \t\u{a0}\u{1680}\u{2000}\u{2001}\u{2002}\u{2003}\u{2004}\u{2005}\u{2006}"
+  + "\u{2007}\u{2008}\u{2009}\u{200a}\u{202f}\u{205f}\u{3000}"
+
+fn pick(chars: Str, choice: u8) -> Char { chars.char_list()[Int(choice) % chars.char_count()] }
+
+test "any run of spaces compares as one plain space, even with invisible marks in it" (
+  first: u8,
+  rest: List<(Bool, u8)>,
+) {
+  var gap = "{pick(any_space, first)}"
+  for (is_mark, choice) in rest {
+    gap.push_char(pick(if is_mark { invisible } else { any_space }, choice))
+  }
+
+  cell = "{gap}Water{gap}pumps{gap}2"
+  expect kind_of(cell) == kind_of("water pumps 2") and kind_of(cell) != kind_of("waterpumps 2")
+  expect parse("name,phase,amps,surge\nWaterpumps 2,A,5,9\nWater pumps 2,A,5,9").find(cell) == 1
+
+  // A name that has a tab is refused for that.
+  name = cell.replace("\t", " ")
+  expect row_refusal("Water pumps 2,A,5,9\n{name},B,5,9").ends_with("is listed twice")
+}

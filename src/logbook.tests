@@ -113,3 +113,12 @@ test "any name that a list may have reads back, with its peak and turn" (name: T
   expect parse(book.text()).entries.values()
     == [Entry { name: listed.buildings[0].name, peak, turn: Turn {}.plus(1) }]
 }
+
+test "names that differ only in their spaces are one building, even in an old logbook" {
+  gap = each("  ", "\u{a0}", " \u{200f} ", "\u{202f}\u{3000}")
+  book = parse(header + "Water{gap}pumps,60,2\n")
+  expect book.after([Finding { name: "Water pumps", peak: 50, lacked_room: false }]).text()
+    == header + "Water{gap}pumps,60,2\n"
+  expect refusal(header + "Water pumps,60,0\nWater{gap}pumps,60,0\n")
+    == "line 3: Water{gap}pumps is listed twice"
+}
