@@ -95,7 +95,9 @@
   stays off even if room is found later, and the account says what it drew.
 - Currents are whole amps, up to 1,000,000. `--speed` goes up to 1,000.
 - Names and kinds are compared without regard to case, or to invisible characters such as direction
-  marks.
+  marks. Any run of spaces, of whatever sort, compares as one plain space, and a tab is such a
+  space. That holds in the list, the logbook and `--first`, and changes no spelling that's printed
+  or saved.
 - A list with an unknown column, a repeated name or a surge below its `amps` is refused before any
   switch moves.
 - So is a list with a line break anywhere in a cell, even in a heading. Unicode's other line breaks,

@@ -60,7 +60,7 @@ ditto mark, since CSV takes it for a quote. A list with a line break in a cell i
 
 | Column | Meaning |
 |-|-|
-| `name` | Different for each building |
+| `name` | Different for each building, in more than case, spacing or invisible marks |
 | `phase` | `A`, `B` or `C` |
 | `amps` | What it draws once settled, in whole amps |
 | `surge` | What it's expected to draw at first |
@@ -95,7 +95,8 @@ low:
   order. Within a priority, the highest starts first, so whoever has been dark longest does.
 
 You may edit the file between runs, and 0 or a blank means none. No run lowers a peak, so **when a
-building has been repaired, lower its peak by hand.**
+building has been repaired, lower its peak by hand.** If two rows' names differ only in their spacing,
+the logbook is refused: keep one, with the higher peak and turn.
 
 **A logbook serves one run at a time.** A run saves over whatever another run, or an edit, has put
 in the file since it began.

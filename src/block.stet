@@ -27,9 +27,10 @@ pub type Priority = high | normal | low
 pub data Building {
   name: Text,
   phase: Phase,
-  amps: PositiveAmps,   // What it draws once it has settled.
-  surge: PositiveAmps,  // What it draws at first.
-  kind: Text = "",      // Buildings of one kind are expected to surge alike.
+  amps: PositiveAmps,     // What it draws once it has settled.
+  surge: PositiveAmps,    // What it draws at first.
+  kind: Text = "",        // Buildings of one kind are expected to surge alike.
+  shown_kind: Text = "",  // The kind as progress lines give it, with its spaces as they were typed.
   priority: Priority = :normal,
 }
 
@@ -129,8 +130,13 @@ fn first_broken_row(text: Str) -> Size? {
 fn is_line_break(c: Char) -> Bool { c is '\n'..='\r' | '\u{85}' | '\u{2028}' | '\u{2029}' }
 
 // Names and kinds are compared by what the operator can see of them. Arabic text often comes with
-// invisible direction marks, so two cells that look the same may differ by those.
+// invisible direction marks, so two cells that look the same may differ by those. Pasted text may
+// differ in the sort and number of its spaces too.
 pub fn visible_key(cell: Str) -> Text {
+  unicode.words(cell).map(visible_text).filter(word => not word.is_empty()).join(" ")
+}
+
+fn visible_text(cell: Str) -> Text {
   shown = cell.chars.filter(c => not unicode.is_default_ignorable(c) and not c.is_unsafe_to_print())
   unicode.name_key(Text.from_chars(shown))
 }
@@ -180,6 +186,7 @@ fn Row.building(self) -> Building {
     amps: @amps,
     surge: @surge,
     kind: visible_key(@kind else ""),
+    shown_kind: visible_text(@kind else ""),
     priority: @priority else :normal,
   }
 }

@@ -9,7 +9,17 @@ test "reads columns in any order, with spaces and capitals" {
   expect parse(
     "Phase, name, surge, amps, kind, priority\nb, عيادة, 30, 12, Clinic, high\n"
   ).buildings
-    == [Building { name: "عيادة", phase: :b, amps: 12, surge: 30, kind: "clinic", priority: :high }]
+    == [
+      Building {
+        name: "عيادة",
+        phase: :b,
+        amps: 12,
+        surge: 30,
+        kind: "clinic",
+        shown_kind: "clinic",
+        priority: :high,
+      },
+    ]
 }
 
 test "kind and priority may be blank or left out" {
@@ -55,9 +65,11 @@ test "refuses names that the account would print alike, or not at all" {
 const invisible = "\u{61c}\u{200e}\u{200f}\u{202a}\u{202b}\u{202c}\u{202d}\u{202e}"
   + "\u{2066}\u{2067}\u{2068}\u{2069}\u{ad}\u{200b}\u{200c}\u{200d}\u{2060}\u{feff}"
 
-fn kind_of(cell: Str) -> Text {
-  parse("name,phase,amps,surge,kind\nX,A,5,9,\"{cell.replace("\"", "\"\"")}\"").buildings[0].kind
+fn with_kind(cell: Str) -> Building {
+  parse("name,phase,amps,surge,kind\nX,A,5,9,\"{cell.replace("\"", "\"\"")}\"").buildings[0]
 }
+
+fn kind_of(cell: Str) -> Text { with_kind(cell).kind }
 
 test "cells that look alike in the list are the same name, and the same kind" {
   mark = each(invisible.char_list())
@@ -71,7 +83,7 @@ test "no kind can add a line to the progress, or change how the terminal shows i
   if any_line_break.any(mark => cell.contains(mark)) {
     expect kind_of(cell) fails BadList { .. }
   } else {
-    expect not kind_of(cell).chars.any(c => c.is_unsafe_to_print())
+    expect not with_kind(cell).shown_kind.chars.any(c => c.is_unsafe_to_print())
   }
 }
 

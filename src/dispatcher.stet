@@ -316,7 +316,7 @@ fn Dispatcher.learn_from(edit self, id: Size) -> List<Event> {
   before = @surges.percent(building.kind)
   @surges.learn(building, peak)
   after = @surges.percent(building.kind)
-  if after == before { [] } else { [:revised(building.kind, after)] }
+  if after == before { [] } else { [:revised(building.shown_kind, after)] }
 }
 
 fn Dispatcher.close_next_group(edit self) -> List<Event> {

@@ -1055,3 +1055,20 @@ test "a name that's pasted with a no-break space keeps its logged peak" with sce
     expect_log("Bakery,50,0\nWater pumps,60,0\n")
   })
 }
+
+test "kinds that differ only in their spaces are one, and each is shown as typed" with scenarios {
+  list = """
+    name,phase,amps,surge,kind,real_surge
+    Cold  store,A,10,30,cold\u{a0}room,45
+    Butcher,B,10,30,Cold  room,60
+    """
+  with_list(list, () => {
+    lines = run_command("{usual} --first 'Cold\u{a0}store'").stderr.lines().map(line => line[9..])
+    expect lines.filter(line => line.starts_with("Closing") or line.contains("now taken")) == [
+      "Closing Cold  store (30 A on A)",
+      "  Surges for \"cold\u{a0}room\" are now taken as 150% of what's listed",
+      "Closing Butcher (45 A on B)",
+      "  Surges for \"cold  room\" are now taken as 200% of what's listed",
+    ]
+  })
+}
