@@ -59,6 +59,14 @@ done
 head -1 progress | grep -q 'Closing b2999 (29 A on C)$' || fail "b2999 didn't start first and alone"
 sed -n 2p progress | grep -q 'b2999 settled' || fail "the others didn't wait for b2999"
 
+# A lift that can't be balanced is looked at afresh after every piece of news, named or not.
+{ cat large.csv; echo lift,A,30,600,lift; } > lift.csv
+for first in "" "--first lift"; do
+  "$PROGRAM" lift.csv --limit 10000 --imbalance 300 --speed 1000 $first > account 2> progress || true
+  expect_each_once lift.csv
+  expect_line 'Has power (3000)'
+done
+
 # With room for nobody, the large block's turns all move up by the same amount.
 awk 'BEGIN { print "name,peak,turn"; for (i = 0; i < 3000; i++) print "b" i ",0," i * 7 % 3000 }' > dark.csv
 awk -F, -v OFS=, 'NR > 1 { $3 += 3000 } 1' dark.csv > expected.csv
