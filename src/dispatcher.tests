@@ -386,3 +386,23 @@ test "a named building that wasn't awaited still starts alone if room appears" {
   expect dispatcher.settle(1, 5, 5) == "lift 50"
   expect dispatcher.settle(0, 50, 10) == "cafe 10"
 }
+
+test "in the outlook, starts have settled as listed, and what's being opened draws nothing" {
+  buildings = [
+    homes("starting", :a),
+    homes("waiting", :b),
+    urgent(listed("on", :b, 5, 10)),
+    listed("unreachable", :c, 5, 15),
+    listed("opening", :c, 5, 10),
+  ]
+
+  var dispatcher = Dispatcher.new(buildings, Limits { per_phase: 50, imbalance: 50 })
+  _ = dispatcher.begin() + dispatcher.hear(3, :no_answer) + dispatcher.hear(3, :no_answer)
+  _ = dispatcher.settle(2, 10, 7) + dispatcher.settle(4, 60, 60)
+  expect dispatcher.outlook() == Outlook {
+    limits: dispatcher.board.limits,
+    forecast: Forecast { least: Loads { a: 10, b: 7 }, most: Loads { a: 10, b: 7, c: 15 } },
+    waiting: [Candidate { phase: :b, amps: 10, estimate: 20, kind: "homes" }],
+    kinds_under_way: ["homes"],
+  }
+}
