@@ -110,10 +110,26 @@ still take the generator past them, and the account then ends with a warning.
   building shows it.
 - Two odd buildings can still keep their kind off.
 - Opening a building while other phases are still starting can unbalance them.
+- A building with no meter counts only for its estimate, whatever it really draws. The logbook
+  learns nothing of it, so it can strain the generator in every outage.
 
-A building whose surge is above `--imbalance` needs load on both other phases. Others wait for it
-only while those phases, starting in their usual order, would give it that. If they wouldn't, it
-still starts if room appears, but it may be left off, though another order might have fitted it.
+Who is left off follows from simple rules, and isn't always the best choice.
+
+- The order of starts doesn't look ahead for one that would power everyone. A large surge goes
+  first, even if that leaves another high-priority building dark and both would fit the other way
+  round.
+- A building whose estimate is above `--imbalance` needs load on both other phases. Others wait for
+  it only while those phases, starting in order, would give it that. If they wouldn't, it still
+  starts if room appears, but it may be left off, though another order might have fitted it.
+- Priority doesn't decide who is opened again. That's the building that drew more than was
+  predicted, even if it's a clinic and a low-priority one beside it keeps its power.
+
+The logbook only holds what a run saves at its end.
+
+- Two runs at once are neither refused nor merged. The later save loses the other's peaks and turns.
+- A second Ctrl-C, or a kill, loses all that the run has measured. The first Ctrl-C can take 40 s or
+  more to end the run, so give it time.
+- A stopped run moves no turns, so if every run is stopped, the same buildings go first each time.
 
 ## What's proved, and what isn't
 
@@ -137,6 +153,10 @@ it, nobody goes ahead of it.
 
 Who goes ahead while it *doesn't* fit is only tested. So is rule 16, that naming a building never
 costs it its power, and changes nobody's if it's left off anyway.
+
+**Keeping one's place (15).** It's proved that no building but the named one is cleared while
+there's room for one that's waiting ahead of it on its phase. The order of that queue is only
+tested. So is who holds up a phase when there's no room for them, and whether they have a way in.
 
 **Answers and readings (3, 5).** It's proved that:
 - Once a switch has had an order, it's taken as open or closed only if that was its last answer. A
@@ -178,14 +198,16 @@ aside for every switch that's told to close, and that the counted loads stay wit
 as long as no meter reads above its building's listed surge. That the simulated generator's real
 loads then stay within them is only tested.
 
-**The account (4, 5).** It's proved that:
-- The list's names are all different, and each has exactly one row, under the right heading.
+**The account (4, 5, 14).** It's proved that:
+- The names that were read from the list are all different, and each has exactly one row, under the
+  right heading.
 - A building whose switch's position isn't known is listed neither as having power nor as left off.
 - A run that reaches its end writes the account to standard output, or else exits with 3 (or, after
   a signal, by that signal).
 - Making the account can't crash the program, short of a list with trillions of buildings.
 
-The table's layout, and the wording and figures in each row's last column, are only tested.
+It's only tested that every row that was typed is read, or else the list is refused. So are the
+table's layout, and the wording and figures in each row's last column.
 
 **The logbook (10, 13).** It's proved that:
 - A run that reaches its end with `--log` saves the logbook once, or else exits with 3 (or by its
@@ -210,6 +232,6 @@ after a power cut on a FAT or exFAT disk, as most USB sticks are.
 
 Also only tested: the rest of reading the list and the options, including which cells count as the
 same name or kind; the order of starts; the progress lines and the totals below the account; the
-other exit codes; and the simulation. The tests include generated blocks, true and wrong, 3,000
-buildings, a logbook of 100,000 rows, and a link that loses, delays and strands calls while
-buildings are opened again and the run is stopped.
+other exit codes; and the simulation. The tests include generated blocks, true and wrong, a plain
+model of the order of starts, 3,000 buildings, a logbook of 100,000 rows, and a link that loses,
+delays and strands calls while buildings are opened again and the run is stopped.
