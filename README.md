@@ -95,8 +95,8 @@ low:
   order. Within a priority, the highest starts first, so whoever has been dark longest does.
 
 You may edit the file between runs, and 0 or a blank means none. No run lowers a peak, so **when a
-building has been repaired, lower its peak by hand.** If two rows' names differ only in their spacing,
-the logbook is refused: keep one, with the higher peak and turn.
+building has been repaired, lower its peak by hand.** If two rows' names differ only in their
+spacing, the logbook is refused: keep one, with the higher peak and turn.
 
 **A logbook serves one run at a time.** A run saves over whatever another run, or an edit, has put
 in the file since it began.
