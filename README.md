@@ -104,7 +104,8 @@ in the file since it began.
 ## Limits
 
 The generator's limits are kept for *predicted* loads. A building that surges above its estimate can
-still take the generator past them, and the account then ends with a warning.
+still take the generator past them, and the account then ends with a warning. No margin is added for
+that, so leave one in `--limit`.
 
 - A kind that really surges at more than double its listing is underestimated until a second
   building shows it.
@@ -133,11 +134,11 @@ The logbook only holds what a run saves at its end.
 
 ## What's proved, and what isn't
 
-The numbers are those of the rules in NOTES.md. The proofs are about the loads that the program
+The proofs are about the loads that the program
 *counts*, from its estimates and its meters. A building can really draw more, and if its meter
 doesn't answer, the program never finds out. Every switch is assumed to be open when the run begins.
 
-**Closing a switch (1, 2).** It's proved that:
+**Closing a switch.** It's proved that:
 - A switch is told to close only after its building has been cleared to start.
 - A building is cleared only if, with its latest estimate, every phase fits its limit and the
   allowed imbalance, whichever of the unsettled buildings are drawing.
@@ -147,18 +148,18 @@ doesn't answer, the program never finds out. Every switch is assumed to be open 
 - Until a kind has been measured, its buildings start one at a time. When a kind counts as measured
   is only tested.
 
-**The named building (12).** It's proved that no other building is cleared or under way while the
+**The named building.** It's proved that no other building is cleared or under way while the
 named one is being closed, checked, watched or opened again. While it's waiting and there's room for
 it, nobody goes ahead of it.
 
-Who goes ahead while it *doesn't* fit is only tested. So is rule 16, that naming a building never
+Who goes ahead while it *doesn't* fit is only tested. So is the rule that naming a building never
 costs it its power, and changes nobody's if it's left off anyway.
 
-**Keeping one's place (15).** It's proved that no building but the named one is cleared while
+**Keeping one's place.** It's proved that no building but the named one is cleared while
 there's room for one that's waiting ahead of it on its phase. The order of that queue is only
 tested. So is who holds up a phase when there's no room for them, and whether they have a way in.
 
-**Answers and readings (3, 5).** It's proved that:
+**Answers and readings.** It's proved that:
 - Once a switch has had an order, it's taken as open or closed only if that was its last answer. A
   call that times out is no answer.
 - A silent switch counts in full, and balances nothing. Its count only falls once it's found open,
@@ -174,12 +175,12 @@ steady meter does settle.
 was predicted, and its own phase, as counted when its start ended, was over the limit or too far
 ahead.
 
-**Room (6).** It's proved that whenever nothing is under way, no waiting building fits, unless the
+**Room.** It's proved that whenever nothing is under way, no waiting building fits, unless the
 run was stopped. The account blames a lack of room only if there's none. That means room beside
 those who were started: another order of starts might have fitted more. A building that has used its
 three attempts is no longer waiting, so this doesn't cover it.
 
-**Estimates (7, 9, 11).** It's proved that:
+**Estimates.** It's proved that:
 - No estimate ever falls during a run. None is below the building's listed surge, its logged peak or
   a peak that its meter has shown.
 - When a start ends, its whole peak counts toward the building's *share*, which is that peak as a
@@ -193,12 +194,12 @@ three attempts is no longer waiting, so this doesn't cover it.
 It's only tested exactly how far the logbook raises one that has no peak, and that a share doesn't
 count until its start has ended.
 
-**A list that never understates a surge (8).** It's proved that at least the listed surge is set
+**A list that never understates a surge.** It's proved that at least the listed surge is set
 aside for every switch that's told to close, and that the counted loads stay within the limits for
 as long as no meter reads above its building's listed surge. That the simulated generator's real
 loads then stay within them is only tested.
 
-**The account (4, 5, 14).** It's proved that:
+**The account.** It's proved that:
 - The names that were read from the list are all different, and each has exactly one row, under the
   right heading.
 - A building whose switch's position isn't known is listed neither as having power nor as left off.
@@ -209,7 +210,7 @@ loads then stay within them is only tested.
 It's only tested that every row that was typed is read, or else the list is refused. So are the
 table's layout, and the wording and figures in each row's last column.
 
-**The logbook (10, 13).** It's proved that:
+**The logbook.** It's proved that:
 - A run that reaches its end with `--log` saves the logbook once, or else exits with 3 (or by its
   signal). No file is written in any other way.
 - No peak that the run began with is lowered, and one is raised only to its own building's highest
