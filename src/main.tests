@@ -11,13 +11,10 @@ fn with_list(list: Str, scene: fn()) {
 
 fn with_block(rows: Str, scene: fn()) { with_list(header + rows, scene) }
 
-// These rows have every column.
-fn expect_account(options: Str, rows: Str, exit_code: u8, printed: Str) {
-  with_list("name,phase,amps,surge,kind,priority,real_amps,real_surge,fault\n{rows}", () => {
-    result = run_command("block.csv {options} --speed 10")
-    expect result.stdout == printed
-    expect result.exit_code == exit_code
-  })
+fn expect_account(command: Str, exit_code: u8, printed: Str) {
+  result = run_command(command)
+  expect result.stdout == printed
+  expect result.exit_code == exit_code
 }
 
 test "a block that fits is all reconnected" with scenarios {
@@ -100,146 +97,171 @@ test "homes that run heavier than listed are still expected to surge in full" wi
 }
 
 test "homes that have all outgrown the list are expected to surge like the first" with scenarios {
-  var rows = ""
-  for id in 1..=5 { rows += "Home {id},A,10,30,homes,,15,45,\n" }
-  expect_account("--limit 110 --imbalance 110", rows, 0, """
-    Has power (5)
-      Home 1  A  draws 15 A
-      Home 2  A  draws 15 A
-      Home 3  A  draws 15 A
-      Home 4  A  draws 15 A
-      Home 5  A  draws 15 A
+  var list = "name,phase,amps,surge,kind,priority,real_amps,real_surge,fault\n"
+  for id in 1..=5 { list += "Home {id},A,10,30,homes,,15,45,\n" }
+  with_list(list, () => {
+    expect_account("block.csv --limit 110 --imbalance 110 --speed 10", 0, """
+      Has power (5)
+        Home 1  A  draws 15 A
+        Home 2  A  draws 15 A
+        Home 3  A  draws 15 A
+        Home 4  A  draws 15 A
+        Home 5  A  draws 15 A
 
-    Load now: 75 A on A, 0 A on B, 0 A on C
-    Simulated peaks: 105 A on A, 0 A on B, 0 A on C; widest gap 105 A
+      Load now: 75 A on A, 0 A on B, 0 A on C
+      Simulated peaks: 105 A on A, 0 A on B, 0 A on C; widest gap 105 A
 
-    """)
+      """)
+  })
 }
 
 test "an empty home doesn't make its neighbors' surges pass for smaller" with scenarios {
-  rows = """
+  list = """
+    name,phase,amps,surge,kind,priority,real_amps,real_surge,fault
     Rizk,A,1,50,homes,high,1,2,
     Saab,A,10,50,homes,,,,
     Aoun,A,10,50,homes,,,,
     """
-  expect_account("--limit 100 --imbalance 100", rows, 0, """
-    Has power (3)
-      Rizk  A  draws 1 A
-      Saab  A  draws 10 A
-      Aoun  A  draws 10 A
+  with_list(list, () => {
+    expect_account("block.csv --limit 100 --imbalance 100 --speed 10", 0, """
+      Has power (3)
+        Rizk  A  draws 1 A
+        Saab  A  draws 10 A
+        Aoun  A  draws 10 A
 
-    Load now: 21 A on A, 0 A on B, 0 A on C
-    Simulated peaks: 61 A on A, 0 A on B, 0 A on C; widest gap 61 A
+      Load now: 21 A on A, 0 A on B, 0 A on C
+      Simulated peaks: 61 A on A, 0 A on B, 0 A on C; widest gap 61 A
 
-    """)
+      """)
+  })
 }
 
 const shops = """
+  name,phase,amps,surge,kind,priority,real_amps,real_surge,fault
   Kiosk,A,1,2,shop,high,,12,
   Bakery,A,15,30,shop,,,,
   Grocer,A,10,30,shop,,,,
   """
 
 test "one mislisted kiosk doesn't keep the other shops off" with scenarios {
-  expect_account("--limit 160 --imbalance 80", shops, 0, """
-    Has power (3)
-      Kiosk   A  draws 1 A
-      Bakery  A  draws 15 A
-      Grocer  A  draws 10 A
+  with_list(shops, () => {
+    expect_account("block.csv --limit 160 --imbalance 80 --speed 10", 0, """
+      Has power (3)
+        Kiosk   A  draws 1 A
+        Bakery  A  draws 15 A
+        Grocer  A  draws 10 A
 
-    Load now: 26 A on A, 0 A on B, 0 A on C
-    Simulated peaks: 46 A on A, 0 A on B, 0 A on C; widest gap 46 A
+      Load now: 26 A on A, 0 A on B, 0 A on C
+      Simulated peaks: 46 A on A, 0 A on B, 0 A on C; widest gap 46 A
 
-    """)
+      """)
+  })
 }
 
 test "an estimate that keeps a building off is given with its listed surge" with scenarios {
-  expect_account("--limit 160 --imbalance 70", shops, 1, """
-    Has power (2)
-      Kiosk   A  draws 1 A
-      Bakery  A  draws 15 A
+  with_list(shops, () => {
+    expect_account("block.csv --limit 160 --imbalance 70 --speed 10", 1, """
+      Has power (2)
+        Kiosk   A  draws 1 A
+        Bakery  A  draws 15 A
 
-    Left off (1)
-      Grocer  A  with its 60 A surge (listed as 30 A), phase A could lead B by 76 A (limit 70)
+      Left off (1)
+        Grocer  A  with its 60 A surge (listed as 30 A), phase A could lead B by 76 A (limit 70)
 
-    Load now: 16 A on A, 0 A on B, 0 A on C
-    Simulated peaks: 31 A on A, 0 A on B, 0 A on C; widest gap 31 A
+      Load now: 16 A on A, 0 A on B, 0 A on C
+      Simulated peaks: 31 A on A, 0 A on B, 0 A on C; widest gap 31 A
 
-    """)
+      """)
+  })
 }
 
 test "two hard starts take their kind's estimates as far as the gentler one" with scenarios {
-  rows = """
+  list = """
+    name,phase,amps,surge,kind,priority,real_amps,real_surge,fault
     Pump 1,A,2,10,pumps,high,,40,
     Pump 2,A,2,10,pumps,high,,30,
     Pump 3,A,10,30,pumps,,,95,
     """
-  expect_account("--limit 80 --imbalance 80", rows, 1, """
-    Has power (2)
-      Pump 1  A  draws 2 A
-      Pump 2  A  draws 2 A
+  with_list(list, () => {
+    expect_account("block.csv --limit 80 --imbalance 80 --speed 10", 1, """
+      Has power (2)
+        Pump 1  A  draws 2 A
+        Pump 2  A  draws 2 A
 
-    Left off (1)
-      Pump 3  A  with its 90 A surge (listed as 30 A), phase A could reach 94 A (limit 80)
+      Left off (1)
+        Pump 3  A  with its 90 A surge (listed as 30 A), phase A could reach 94 A (limit 80)
 
-    Load now: 4 A on A, 0 A on B, 0 A on C
-    Simulated peaks: 40 A on A, 0 A on B, 0 A on C; widest gap 40 A
+      Load now: 4 A on A, 0 A on B, 0 A on C
+      Simulated peaks: 40 A on A, 0 A on B, 0 A on C; widest gap 40 A
 
-    """)
+      """)
+  })
 }
 
 test "shares and estimates are rounded up, and an unrevised surge is given once" with scenarios {
-  rows = """
+  list = """
+    name,phase,amps,surge,kind,priority,real_amps,real_surge,fault
     Flat,A,3,7,homes,high,,8,
     Tower,A,20,41,homes,,,,
     Lift,A,10,60,lift,,,,
     """
-  expect_account("--limit 50 --imbalance 50", rows, 1, """
-    Has power (1)
-      Flat  A  draws 3 A
+  with_list(list, () => {
+    expect_account("block.csv --limit 50 --imbalance 50 --speed 10", 1, """
+      Has power (1)
+        Flat  A  draws 3 A
 
-    Left off (2)
-      Tower  A  with its 48 A surge (listed as 41 A), phase A could reach 51 A (limit 50)
-      Lift   A  with its 60 A surge, phase A could reach 63 A (limit 50)
+      Left off (2)
+        Tower  A  with its 48 A surge (listed as 41 A), phase A could reach 51 A (limit 50)
+        Lift   A  with its 60 A surge, phase A could reach 63 A (limit 50)
 
-    Load now: 3 A on A, 0 A on B, 0 A on C
-    Simulated peaks: 8 A on A, 0 A on B, 0 A on C; widest gap 8 A
+      Load now: 3 A on A, 0 A on B, 0 A on C
+      Simulated peaks: 8 A on A, 0 A on B, 0 A on C; widest gap 8 A
 
-    """)
+      """)
+  })
 }
 
 test "one mislisted building whose meter flickers doesn't keep its kind off" with scenarios {
-  rows = "Butcher,A,10,30,shop,high,30,90,flicker\nBakery,B,15,40,shop,,,,\n"
-  expect_account("--limit 160 --imbalance 100", rows, 0, """
-    Has power (2)
-      Butcher  A  no steady reading; counted as 90 A
-      Bakery   B  draws 15 A
+  list = """
+    name,phase,amps,surge,kind,priority,real_amps,real_surge,fault
+    Butcher,A,10,30,shop,high,30,90,flicker
+    Bakery,B,15,40,shop,,,,
+    """
+  with_list(list, () => {
+    expect_account("block.csv --limit 160 --imbalance 100 --speed 10", 0, """
+      Has power (2)
+        Butcher  A  no steady reading; counted as 90 A
+        Bakery   B  draws 15 A
 
-    Load now: 0 to 90 A on A, 15 A on B, 0 A on C
-    Simulated peaks: 90 A on A, 40 A on B, 0 A on C; widest gap 90 A
+      Load now: 0 to 90 A on A, 15 A on B, 0 A on C
+      Simulated peaks: 90 A on A, 40 A on B, 0 A on C; widest gap 90 A
 
-    """)
+      """)
+  })
 }
 
 test "a building that starts twice isn't taken for two" with scenarios {
-  rows = """
+  list = """
+    name,phase,amps,surge,kind,priority,real_amps,real_surge,fault
     Garage,A,5,10,workshop,high,50,60,
     Lathe,B,20,20,workshop,,,,
     Saw,C,20,20,workshop,,,,
     Tailor,A,5,7,workshop,low,,,
     """
-  expect_account("--limit 200 --imbalance 45", rows, 1, """
-    Has power (4)
-      Garage  A  draws 50 A
-      Lathe   B  draws 20 A
-      Saw     C  draws 20 A
-      Tailor  A  draws 5 A
+  with_list(list, () => {
+    expect_account("block.csv --limit 200 --imbalance 45 --speed 10", 1, """
+      Has power (4)
+        Garage  A  draws 50 A
+        Lathe   B  draws 20 A
+        Saw     C  draws 20 A
+        Tailor  A  draws 5 A
 
-    Load now: 55 A on A, 20 A on B, 20 A on C
-    Simulated peaks: 60 A on A, 20 A on B, 20 A on C; widest gap 60 A
-    WARNING: the generator went past its limits, as the estimates were too low
+      Load now: 55 A on A, 20 A on B, 20 A on C
+      Simulated peaks: 60 A on A, 20 A on B, 20 A on C; widest gap 60 A
+      WARNING: the generator went past its limits, as the estimates were too low
 
-    """)
+      """)
+  })
 }
 
 test "a progress line tells of each change in a kind's percentage" with scenarios {
@@ -369,7 +391,7 @@ test "an account that can't be written exits with 3" with scenarios {
 }
 
 const log_header = "name,peak,turn\n"
-const logged = "{usual} --log log.csv"
+const usual_with_log = "{usual} --log log.csv"
 
 fn with_log(rows: Str, log_rows: Str, scene: fn()) {
   with_block(rows, () => {
@@ -383,7 +405,7 @@ fn expect_log(rows: Str) { expect read_file("log.csv") == log_header + rows }
 test "a missing or empty logbook is begun, and changes nothing in the run" with scenarios {
   with_block("\"Saab, Sr.\",A,10,25,10,30,\nDead,B,5,9,,,dead\n", () => {
     if each(false, true) { write_file("log.csv", "") }
-    expect run_command(logged).stdout == run_command(usual).stdout
+    expect run_command(usual_with_log).stdout == run_command(usual).stdout
     expect_log("\"Saab, Sr.\",30,0\nDead,0,0\n")
   })
 }
@@ -391,21 +413,21 @@ test "a missing or empty logbook is begun, and changes nothing in the run" with 
 test "old rows keep their order, spelling and higher peaks, and new ones follow" with scenarios {
   rows = "Aoun,A,5,10,,,\nSaab,B,5,20,,30,\nKhoury,C,5,20,,,\nRizk,A,5,15,,,\n"
   with_log(rows, "KHOURY,35,1\nGone,70,4\nsaab\u{200f},25,\n", () => {
-    expect run_command(logged).exit_code == 0
+    expect run_command(usual_with_log).exit_code == 0
     expect_log("KHOURY,35,1\nGone,70,4\nsaab\u{200f},30,0\nAoun,10,0\nRizk,15,0\n")
   })
 }
 
 test "the peak of a meter that never settled is logged" with scenarios {
   with_block("Saab,A,10,25,10,40,flicker\n", () => {
-    expect run_command(logged).stdout.contains("no steady reading")
+    expect run_command(usual_with_log).stdout.contains("no steady reading")
     expect_log("Saab,40,0\n")
   })
 }
 
 test "the logbook is written after a signal, with the peak of a shed building" with scenarios {
   with_block("Garage,A,10,40,80,90,\nSaab,A,10,25,,,\n", () => {
-    process = start_command(logged)
+    process = start_command(usual_with_log)
     wait(1s)
     (signal, exit_code) = each((unix.SignalKind.int, 130), (:term, 143), (:hup, 129))
     process.signal(signal)
@@ -417,7 +439,7 @@ test "the logbook is written after a signal, with the peak of a shed building" w
 
 test "the logbook is written even if the account is lost" with scenarios {
   with_block("Saab,A,10,25,,,\n", () => {
-    process = start_command(logged)
+    process = start_command(usual_with_log)
     process.close_output()
     expect process.wait_for_exit(1m) == 3
     expect_log("Saab,25,0\n")
@@ -442,7 +464,7 @@ test "a logbook that can't be read isn't taken for an empty one" with scenarios 
   with_block("Saab,A,10,25,,,\n", () => {
     latin = concat([log_header, "Caf", [u8(0xe9)], ",50,0\n"])
     write_file("log.csv", latin)
-    result = run_command(logged)
+    result = run_command(usual_with_log)
     expect result.exit_code == 2 and result.stdout == "" and result.stderr.contains("log.csv")
     expect scenarios.read_file_bytes("log.csv") == latin
   })
@@ -476,7 +498,7 @@ test "a logbook in a missing folder exits with 3, after the account" with scenar
 test "a full disk leaves the old logbook, and says so even after a signal" with scenarios {
   with_log("Saab,A,10,25,,,\n", "Saab,20,0\n", () => {
     scenarios.set_disk_fault(:full)
-    process = start_command(logged)
+    process = start_command(usual_with_log)
     is_stopped = each(false, true)
     wait(1s)
     if is_stopped { process.signal(:int) }
@@ -490,7 +512,7 @@ test "a full disk leaves the old logbook, and says so even after a signal" with 
 test "a kill, a power cut or a failing disk leaves the old logbook or the new one" with scenarios {
   with_list("name,phase,amps,surge,kind\nSaab,A,10,25,homes\nKhoury,B,5,9,shop\n", () => {
     write_file("log.csv", log_header + "Gone,70,4\nSaab,20,0\n")
-    scenarios.check_all_or_nothing("{logged} --speed 10")
+    scenarios.check_all_or_nothing("{usual_with_log} --speed 10")
   })
 }
 
@@ -498,7 +520,7 @@ test "a kill, a power cut or a failing disk leaves the old logbook or the new on
 test "whatever fails, the logbook is the old one or has just what the run saw" with scenarios {
   old_rows = "Gone,70,4\nSaab,20,0\n"
   with_log("Saab,A,10,25,,,\nKhoury,B,5,9,,,\n", old_rows, () => {
-    result = simulate(() => run_command("{logged} --speed 10"))
+    result = simulate(() => run_command("{usual_with_log} --speed 10"))
     if result.exit_code != 0 and read_file("log.csv") == log_header + old_rows { return }
 
     stopped = "Gone,70,4\nSaab,25,0\nKhoury,0,0\n"
@@ -514,12 +536,6 @@ test "whatever fails, the logbook is the old one or has just what the run saw" w
   })
 }
 
-fn expect_run(command: Str, exit_code: u8, printed: Str) {
-  result = run_command("{command} --speed 10 --log log.csv")
-  expect result.stdout == printed
-  expect result.exit_code == exit_code
-}
-
 test "a wrong list strains the generator in only the first outage" with scenarios {
   list = """
     name,phase,amps,surge,kind,real_surge
@@ -527,7 +543,7 @@ test "a wrong list strains the generator in only the first outage" with scenario
     Water pumps,A,10,30,pumps,60
     """
   with_list(list, () => {
-    expect_run("block.csv --limit 80 --imbalance 80", 1, """
+    expect_account("block.csv --limit 80 --imbalance 80 --speed 10 --log log.csv", 1, """
       Has power (2)
         Bakery       A  draws 10 A
         Water pumps  A  draws 10 A
@@ -537,7 +553,7 @@ test "a wrong list strains the generator in only the first outage" with scenario
       WARNING: the generator went past its limits, as the estimates were too low
 
       """)
-    expect_run("block.csv --limit 80 --imbalance 80", 0, """
+    expect_account("block.csv --limit 80 --imbalance 80 --speed 10 --log log.csv", 0, """
       Has power (2)
         Bakery       A  draws 10 A
         Water pumps  A  draws 10 A
@@ -559,7 +575,7 @@ test "only a building with no logged peak goes by its kind's, in today's list" w
     """
   with_list(list, () => {
     write_file("log.csv", log_header + "Kiosk,12,0\nButcher,90,0\nBakery,25,0\n")
-    expect_run("block.csv --limit 55 --imbalance 55", 1, """
+    expect_account("block.csv --limit 55 --imbalance 55 --speed 10 --log log.csv", 1, """
       Has power (2)
         Bakery  A  draws 10 A
         Kiosk   A  draws 1 A
@@ -581,7 +597,7 @@ test "only a building with no logged peak goes by its kind's, in today's list" w
         Butcher,A,10,30,shop,
         """,
     )
-    expect_run("other.csv --limit 80 --imbalance 80", 1, """
+    expect_account("other.csv --limit 80 --imbalance 80 --speed 10 --log log.csv", 1, """
       Has power (1)
         Clinic  A  draws 70 A
 
@@ -599,7 +615,7 @@ test "only a building with no logged peak goes by its kind's, in today's list" w
 
 test "an estimate is never logged as a peak" with scenarios {
   with_log("Saab,A,10,20,,,\nAoun,B,10,20,,,\nBlind,C,5,9,,,no_meter\n", "Saab,40,0\n", () => {
-    expect run_command(logged).stderr.contains("Aoun (40 A on B)")
+    expect run_command(usual_with_log).stderr.contains("Aoun (40 A on B)")
     expect_log("Saab,40,0\nAoun,20,0\nBlind,0,0\n")
   })
 }
@@ -614,7 +630,7 @@ test "whoever has the highest turn goes first, within their priority" with scena
     """
   with_list(list, () => {
     write_file("log.csv", log_header + "SAAB,,2\nKhoury,40,1\nGarage,0,5\n")
-    expect_run("block.csv --limit 75 --imbalance 75", 1, """
+    expect_account("block.csv --limit 75 --imbalance 75 --speed 10 --log log.csv", 1, """
       Has power (2)
         Khoury  A  draws 30 A
         Saab    A  draws 30 A
@@ -628,7 +644,7 @@ test "whoever has the highest turn goes first, within their priority" with scena
 
       """)
     expect_log("SAAB,40,2\nKhoury,40,1\nGarage,0,7\nHaddad,0,6\n")
-    expect_run("block.csv --limit 75 --imbalance 75", 1, """
+    expect_account("block.csv --limit 75 --imbalance 75 --speed 10 --log log.csv", 1, """
       Has power (2)
         Haddad  A  draws 30 A
         Saab    A  draws 30 A
@@ -654,14 +670,14 @@ test "only a lack of room earns a turn, above even that of an unlisted building"
     Saab,B,10,25,,,lost_order
     """
   with_log(rows, "Gone,0,8\nStuck,0,1\nMute,0,2\nSaab,0,3\n", () => {
-    expect run_command(logged).exit_code == 1
+    expect run_command(usual_with_log).exit_code == 1
     expect_log("Gone,0,8\nStuck,0,1\nMute,0,2\nSaab,25,3\nTower,0,9\nGarage,90,9\n")
   })
 }
 
 test "a stopped run changes no turn, even of a building that could never fit" with scenarios {
   with_log("Saab,A,10,50,,,\nKhoury,A,10,40,,,\nTower,A,60,101,,,\n", "Tower,0,3\n", () => {
-    process = start_command(logged)
+    process = start_command(usual_with_log)
     wait(1s)
     process.signal(:int)
     expect process.wait_for_exit(1m) == 130
@@ -673,17 +689,8 @@ test "with room for only one of four homes, each has power once in four outages"
   var rows = ""
   for id in 0..4 { rows += "<{id}>,A,50,{50 + id},,,\n" }
   with_block(rows, () => {
-    lit = List.filled_by(8, _ => "{run_command(logged).stdout.lines()[1][2..5]}")
+    lit = List.filled_by(8, _ => "{run_command(usual_with_log).stdout.lines()[1][2..5]}")
     expect lit == ["<3>", "<2>", "<1>", "<0>", "<3>", "<2>", "<1>", "<0>"]
-  })
-}
-
-fn expect_first(list: Str, limit: Int, name: Str, exit_code: u8, printed: Str) {
-  with_list(list, () => {
-    result =
-      run_command("block.csv --limit {limit} --imbalance {limit} --speed 10 --first '{name}'")
-    expect result.stdout == printed
-    expect result.exit_code == exit_code
   })
 }
 
@@ -693,17 +700,19 @@ test "the named building gets the room, ahead of a higher priority" with scenari
     Clinic,A,30,40,clinic,high,
     Cold store,A,25,45,shop,low,
     """
-  expect_first(list, 60, "Cold store", 1, """
-    Has power (1)
-      Cold store  A  draws 25 A
+  with_list(list, () => {
+    expect_account("block.csv --limit 60 --imbalance 60 --speed 10 --first 'Cold store'", 1, """
+      Has power (1)
+        Cold store  A  draws 25 A
 
-    Left off (1)
-      Clinic  A  with its 40 A surge, phase A could reach 65 A (limit 60)
+      Left off (1)
+        Clinic  A  with its 40 A surge, phase A could reach 65 A (limit 60)
 
-    Load now: 25 A on A, 0 A on B, 0 A on C
-    Simulated peaks: 45 A on A, 0 A on B, 0 A on C; widest gap 45 A
+      Load now: 25 A on A, 0 A on B, 0 A on C
+      Simulated peaks: 45 A on A, 0 A on B, 0 A on C; widest gap 45 A
 
-    """)
+      """)
+  })
 }
 
 test "the named building starts alone, though another would fit beside it" with scenarios {
@@ -712,15 +721,17 @@ test "the named building starts alone, though another would fit beside it" with 
     Water pumps,A,10,40,pumps,,
     Bakery,A,10,30,shop,,
     """
-  expect_first(list, 100, "BAKERY", 0, """
-    Has power (2)
-      Water pumps  A  draws 10 A
-      Bakery       A  draws 10 A
+  with_list(list, () => {
+    expect_account("block.csv --limit 100 --imbalance 100 --speed 10 --first BAKERY", 0, """
+      Has power (2)
+        Water pumps  A  draws 10 A
+        Bakery       A  draws 10 A
 
-    Load now: 20 A on A, 0 A on B, 0 A on C
-    Simulated peaks: 50 A on A, 0 A on B, 0 A on C; widest gap 50 A
+      Load now: 20 A on A, 0 A on B, 0 A on C
+      Simulated peaks: 50 A on A, 0 A on B, 0 A on C; widest gap 50 A
 
-    """)
+      """)
+  })
 }
 
 test "the other phases go on as usual after the named building" with scenarios {
@@ -730,16 +741,18 @@ test "the other phases go on as usual after the named building" with scenarios {
     Water pumps,B,10,30,pumps,high,
     Cold store,C,20,50,shop,low,
     """
-  expect_first(list, 60, "Cold store", 0, """
-    Has power (3)
-      Clinic       A  draws 10 A
-      Water pumps  B  draws 10 A
-      Cold store   C  draws 20 A
+  with_list(list, () => {
+    expect_account("block.csv --limit 60 --imbalance 60 --speed 10 --first 'Cold store'", 0, """
+      Has power (3)
+        Clinic       A  draws 10 A
+        Water pumps  B  draws 10 A
+        Cold store   C  draws 20 A
 
-    Load now: 10 A on A, 10 A on B, 20 A on C
-    Simulated peaks: 25 A on A, 30 A on B, 50 A on C; widest gap 50 A
+      Load now: 10 A on A, 10 A on B, 20 A on C
+      Simulated peaks: 25 A on A, 30 A on B, 50 A on C; widest gap 50 A
 
-    """)
+      """)
+  })
 }
 
 test "a named building whose switch is dead is counted before the rest start" with scenarios {
@@ -749,20 +762,22 @@ test "a named building whose switch is dead is counted before the rest start" wi
     School,A,10,25,school,,
     Lift,A,10,30,lift,low,dead
     """
-  expect_first(list, 60, "Lift", 1, """
-    Has power (1)
-      Bakery  A  draws 10 A
+  with_list(list, () => {
+    expect_account("block.csv --limit 60 --imbalance 60 --speed 10 --first Lift", 1, """
+      Has power (1)
+        Bakery  A  draws 10 A
 
-    Left off (1)
-      School  A  with its 25 A surge, phase A could reach 65 A (limit 60)
+      Left off (1)
+        School  A  with its 25 A surge, phase A could reach 65 A (limit 60)
 
-    Unknown, so treat as live and check by hand (1)
-      Lift  A  its switch didn't answer; counted as 30 A
+      Unknown, so treat as live and check by hand (1)
+        Lift  A  its switch didn't answer; counted as 30 A
 
-    Load now: 10 to 40 A on A, 0 A on B, 0 A on C
-    Simulated peaks: 30 A on A, 0 A on B, 0 A on C; widest gap 30 A
+      Load now: 10 to 40 A on A, 0 A on B, 0 A on C
+      Simulated peaks: 30 A on A, 0 A on B, 0 A on C; widest gap 30 A
 
-    """)
+      """)
+  })
 }
 
 test "--first matches a name as the list compares them" with scenarios {
@@ -805,7 +820,7 @@ test "the help shows --first, and doesn't say that it can be repeated" with scen
 
 test "a named building that doesn't fit is left off like any other, with a turn" with scenarios {
   with_block("Saab,A,10,25,,,\nKhoury,B,5,9,,,\nLift,A,20,{each(70, 101)},,,\n", () => {
-    result = run_command("{logged} --first Lift")
+    result = run_command("{usual_with_log} --first Lift")
     expect result.exit_code == 1 and result.stdout == run_command(usual).stdout
     expect_log("Saab,25,0\nKhoury,9,0\nLift,0,1\n")
   })
@@ -813,7 +828,7 @@ test "a named building that doesn't fit is left off like any other, with a turn"
 
 test "Ctrl-C sees out the named building's start, and closes nothing more" with scenarios {
   with_block("Saab,A,10,50,,,\nKhoury,B,10,40,,,\n", () => {
-    process = start_command("{logged} --first Khoury")
+    process = start_command("{usual_with_log} --first Khoury")
     wait(1s)
     process.signal(:int)
     expect process.wait_for_exit(1m) == 130
@@ -831,7 +846,8 @@ test "the logbook doesn't remember who was named, and the rest keep their order"
     """
   with_list(list, () => {
     write_file("log.csv", log_header + "Saab,30,0\nKhoury,28,1\nHaddad,26,4\nAoun,24,4\n")
-    expect_run("block.csv --limit 40 --imbalance 40 --first Khoury", 1, """
+    outage = "block.csv --limit 40 --imbalance 40 --speed 10 --log log.csv"
+    expect_account("{outage} --first Khoury", 1, """
       Has power (1)
         Khoury  A  draws 20 A
 
@@ -845,7 +861,7 @@ test "the logbook doesn't remember who was named, and the rest keep their order"
 
       """)
     expect_log("Saab,30,5\nKhoury,28,1\nHaddad,26,6\nAoun,24,6\n")
-    expect_run("block.csv --limit 40 --imbalance 40", 1, """
+    expect_account(outage, 1, """
       Has power (1)
         Haddad  A  draws 20 A
 
@@ -858,7 +874,7 @@ test "the logbook doesn't remember who was named, and the rest keep their order"
       Simulated peaks: 26 A on A, 0 A on B, 0 A on C; widest gap 26 A
 
       """)
-    expect_run("block.csv --limit 40 --imbalance 40", 1, """
+    expect_account(outage, 1, """
       Has power (1)
         Aoun  A  draws 20 A
 
@@ -899,37 +915,36 @@ test "a list with ditto marks is refused before any switch moves" with scenarios
   })
 }
 
-// These rows end with a kind and a priority.
-fn expect_ranked(options: Str, rows: Str, exit_code: u8, printed: Str) {
-  expect_account(options, rows.lines().map(row => "{row},,,\n").join(""), exit_code, printed)
-}
-
 test "a lift that can't start doesn't cost the clinic its power" with scenarios {
-  rows = """
+  list = """
+    name,phase,amps,surge,kind,priority
     Clinic,A,15,55,clinic,high
     Kiosk,A,20,20,shop,low
     Saab,B,10,20,homes,
     Pharmacy,C,10,25,pharmacy,high
     Lift,B,10,90,lift,high
     """
-  expect_ranked("--limit 100 --imbalance 50", rows, 1, """
-    Has power (4)
-      Clinic    A  draws 15 A
-      Kiosk     A  draws 20 A
-      Saab      B  draws 10 A
-      Pharmacy  C  draws 10 A
+  with_list(list, () => {
+    expect_account("block.csv --limit 100 --imbalance 50 --speed 10", 1, """
+      Has power (4)
+        Clinic    A  draws 15 A
+        Kiosk     A  draws 20 A
+        Saab      B  draws 10 A
+        Pharmacy  C  draws 10 A
 
-    Left off (1)
-      Lift  B  with its 90 A surge, phase B could lead C by 90 A (limit 50)
+      Left off (1)
+        Lift  B  with its 90 A surge, phase B could lead C by 90 A (limit 50)
 
-    Load now: 35 A on A, 10 A on B, 10 A on C
-    Simulated peaks: 55 A on A, 20 A on B, 25 A on C; widest gap 45 A
+      Load now: 35 A on A, 10 A on B, 10 A on C
+      Simulated peaks: 55 A on A, 20 A on B, 25 A on C; widest gap 45 A
 
-    """)
+      """)
+  })
 }
 
 test "a kiosk doesn't pass a hospice that waits for the first of its kind" with scenarios {
-  rows = """
+  list = """
+    name,phase,amps,surge,kind,priority
     Pumps,A,20,50,pumps,high
     Mill,B,20,50,mill,high
     Lift,C,20,50,lift,high
@@ -938,88 +953,99 @@ test "a kiosk doesn't pass a hospice that waits for the first of its kind" with 
     Kiosk,C,25,25,shop,low
     Barber,A,10,10,barber,low
     """
-  expect_ranked("--limit 50 --imbalance 40", rows, 1, """
-    Has power (5)
-      Pumps      A  draws 20 A
-      Care home  B  draws 20 A
-      Hospice    C  draws 20 A
-      Kiosk      C  draws 25 A
-      Barber     A  draws 10 A
+  with_list(list, () => {
+    expect_account("block.csv --limit 50 --imbalance 40 --speed 10", 1, """
+      Has power (5)
+        Pumps      A  draws 20 A
+        Care home  B  draws 20 A
+        Hospice    C  draws 20 A
+        Kiosk      C  draws 25 A
+        Barber     A  draws 10 A
 
-    Left off (2)
-      Mill  B  with its 50 A surge, phase B could reach 70 A (limit 50)
-      Lift  C  with its 50 A surge, phase C could reach 95 A (limit 50)
+      Left off (2)
+        Mill  B  with its 50 A surge, phase B could reach 70 A (limit 50)
+        Lift  C  with its 50 A surge, phase C could reach 95 A (limit 50)
 
-    Load now: 30 A on A, 20 A on B, 45 A on C
-    Simulated peaks: 50 A on A, 30 A on B, 45 A on C; widest gap 30 A
+      Load now: 30 A on A, 20 A on B, 45 A on C
+      Simulated peaks: 50 A on A, 30 A on B, 45 A on C; widest gap 30 A
 
-    """)
+      """)
+  })
 }
 
 test "naming a cold store that needs balance doesn't leave it dark" with scenarios {
-  rows = """
+  list = """
+    name,phase,amps,surge,kind,priority
     Cold store,A,20,60,cold,high
     Saab,B,20,25,homes,
     Khoury,C,20,40,homes,
     Kiosk,C,10,10,shop,low
     """
-  expect_ranked("--limit 160 --imbalance 40 --first 'Cold store'", rows, 0, """
-    Has power (4)
-      Cold store  A  draws 20 A
-      Saab        B  draws 20 A
-      Khoury      C  draws 20 A
-      Kiosk       C  draws 10 A
+  with_list(list, () => {
+    expect_account("block.csv --limit 160 --imbalance 40 --first 'Cold store' --speed 10", 0, """
+      Has power (4)
+        Cold store  A  draws 20 A
+        Saab        B  draws 20 A
+        Khoury      C  draws 20 A
+        Kiosk       C  draws 10 A
 
-    Load now: 20 A on A, 20 A on B, 30 A on C
-    Simulated peaks: 60 A on A, 25 A on B, 40 A on C; widest gap 40 A
+      Load now: 20 A on A, 20 A on B, 30 A on C
+      Simulated peaks: 60 A on A, 25 A on B, 40 A on C; widest gap 40 A
 
-    """)
+      """)
+  })
 }
 
 test "the others start as usual if going ahead wouldn't bring the named one on" with scenarios {
-  rows = """
+  list = """
+    name,phase,amps,surge,kind,priority
     Cold store,C,16,44,shop,high
     Pharmacy,B,12,28,shop,high
     Bakery,A,13,30,shop,normal
     Barber,A,4,13,shop,low
     Rizk house,B,4,6,homes,low
     """
-  expect_ranked("--limit 160 --imbalance 30 --first 'Cold store'", rows, 0, """
-    Has power (5)
-      Cold store  C  draws 16 A
-      Pharmacy    B  draws 12 A
-      Bakery      A  draws 13 A
-      Barber      A  draws 4 A
-      Rizk house  B  draws 4 A
+  with_list(list, () => {
+    expect_account("block.csv --limit 160 --imbalance 30 --first 'Cold store' --speed 10", 0, """
+      Has power (5)
+        Cold store  C  draws 16 A
+        Pharmacy    B  draws 12 A
+        Bakery      A  draws 13 A
+        Barber      A  draws 4 A
+        Rizk house  B  draws 4 A
 
-    Load now: 17 A on A, 16 A on B, 16 A on C
-    Simulated peaks: 30 A on A, 28 A on B, 44 A on C; widest gap 30 A
+      Load now: 17 A on A, 16 A on B, 16 A on C
+      Simulated peaks: 30 A on A, 28 A on B, 44 A on C; widest gap 30 A
 
-    """)
+      """)
+  })
 }
 
 test "naming a lift that can never fit doesn't cost the clinic its power" with scenarios {
-  rows = """
+  list = """
+    name,phase,amps,surge,kind,priority
     Lift,A,10,60,lift,low
     Clinic,B,20,50,clinic,high
     Kiosk,B,15,15,shop,low
     Saab,A,10,20,homes,
     Khoury,C,10,20,flats,
     """
-  expect_ranked("--limit 60 --imbalance 40 --first Lift", rows, 1, """
-    Has power (4)
-      Clinic  B  draws 20 A
-      Kiosk   B  draws 15 A
-      Saab    A  draws 10 A
-      Khoury  C  draws 10 A
+  with_list(list, () => {
+    expect_account("block.csv --limit 60 --imbalance 40 --first Lift --speed 10", 1, """
+      Has power (4)
+        Clinic  B  draws 20 A
+        Kiosk   B  draws 15 A
+        Saab    A  draws 10 A
+        Khoury  C  draws 10 A
 
-    Left off (1)
-      Lift  A  with its 60 A surge, phase A could reach 70 A (limit 60)
+      Left off (1)
+        Lift  A  with its 60 A surge, phase A could reach 70 A (limit 60)
 
-    Load now: 10 A on A, 35 A on B, 10 A on C
-    Simulated peaks: 20 A on A, 50 A on B, 20 A on C; widest gap 40 A
+      Load now: 10 A on A, 35 A on B, 10 A on C
+      Simulated peaks: 20 A on A, 50 A on B, 20 A on C; widest gap 40 A
 
-    """)
+      """)
+  })
 }
 
 const example: Str = embed "../examples/mar-mikhael.csv"
@@ -1043,7 +1069,7 @@ test "a name that's pasted with a no-break space keeps its logged peak" with sce
     """
   with_list(list, () => {
     write_file("log.csv", log_header + "Bakery,50,0\nWater pumps,60,0\n")
-    expect_run("block.csv --limit 80 --imbalance 80", 0, """
+    expect_account("block.csv --limit 80 --imbalance 80 --speed 10 --log log.csv", 0, """
       Has power (2)
         Bakery       A  draws 10 A
         Water\u{a0}pumps  A  draws 10 A
