@@ -1,20 +1,55 @@
-// These tests run the real main on a simulated machine.
-import unix
-import server/scenarios { CommandResult, read_file, run_command, start_command, wait, write_file }
+// Runs the real main on a simulated machine. The tests are in command/, by subject.
+import server/scenarios { read_file, run_command, start_command, wait, write_file }
 
-const header = "name,phase,amps,surge,real_amps,real_surge,fault\n"
-const usual = "block.csv --limit 100 --imbalance 60"
+pub const header = "name,phase,amps,surge,real_amps,real_surge,fault\n"
+pub const log_header = "name,peak,turn\n"
+pub const usual = "block.csv --limit 100 --imbalance 60"
+pub const usual_with_log = "{usual} --log log.csv"
 
-fn with_list(list: Str, scene: fn()) {
+// Plays the scene on a machine that has this list as block.csv.
+pub fn with_list(list: Str, scene: fn()) {
   scenarios.run(main, autostart: false, files: [("block.csv", list)], scene)
 }
 
-fn with_block(rows: Str, scene: fn()) { with_list(header + rows, scene) }
+// These rows have the columns of `header`.
+pub fn with_block(rows: Str, scene: fn()) { with_list(header + rows, scene) }
 
-fn expect_account(command: Str, exit_code: u8, printed: Str) {
+// The machine has a logbook too, as log.csv.
+pub fn with_log(rows: Str, log_rows: Str, scene: fn()) {
+  with_block(rows, () => {
+    write_file("log.csv", log_header + log_rows)
+    scene()
+  })
+}
+
+pub fn expect_account(command: Str, exit_code: u8, printed: Str) {
   result = run_command(command)
   expect result.stdout == printed
   expect result.exit_code == exit_code
+}
+
+pub fn expect_log(rows: Str) { expect read_file("log.csv") == log_header + rows }
+
+pub type Draw = Int where 1 <= it <= 70
+
+// A drawn building, whose listed figures have nothing to do with its real ones.
+pub data Sample {
+  phase: block.Phase,
+  listed: (Draw, Draw),
+  real: (Draw, Draw),
+  fault: block.Fault?,
+}
+
+pub fn rows_of(samples: [Sample]) -> Text {
+  var rows = ""
+  for id, sample in samples {
+    Sample { phase, listed, real, .. } = sample
+    fault = if sample.fault is some(named) { named.name } else { "" }
+    rows += "<{id}>,{phase.letter},{listed.0},{listed.0 + listed.1 - 1},"
+    rows += "{real.0},{real.0 + real.1 - 1},{fault}\n"
+  }
+
+  rows
 }
 
 test "a block that fits is all reconnected" with scenarios {
@@ -312,38 +347,6 @@ test "a building isn't opened again for a surge on another phase" with scenarios
   })
 }
 
-test "Ctrl-C closes nothing more, sees out what's under way and prints the account" with scenarios {
-  with_block("Saab,A,10,50,,,lost_reply\nKhoury,A,10,40,,,\n", () => {
-    process = start_command(usual)
-    wait(each(100ms, 1s, 4s))
-    process.signal(:int)
-    expect process.wait_for_exit(1m) == 130
-    expect process.stdout().starts_with("""
-      Has power (1)
-        Saab  A  draws 10 A
-
-      Left off (1)
-        Khoury  A  the run was stopped while it was waiting
-      """)
-  })
-}
-
-type Draw = Int where 1 <= it <= 70
-
-data Sample { phase: block.Phase, listed: (Draw, Draw), real: (Draw, Draw), fault: block.Fault? }
-
-fn rows_of(samples: [Sample]) -> Text {
-  var rows = ""
-  for id, sample in samples {
-    Sample { phase, listed, real, .. } = sample
-    fault = if sample.fault is some(named) { named.name } else { "" }
-    rows += "<{id}>,{phase.letter},{listed.0},{listed.0 + listed.1 - 1},"
-    rows += "{real.0},{real.0 + real.1 - 1},{fault}\n"
-  }
-
-  rows
-}
-
 test "every building is printed exactly once, however wrong the list is" (samples: List<Sample>)
     with scenarios {
   with_block(rows_of(samples), () => {
@@ -354,34 +357,6 @@ test "every building is printed exactly once, however wrong the list is" (sample
   })
 }
 
-// Blind starts first and its meter never answers, so the run is still going when the signal comes.
-test "every building is printed exactly once, whenever Ctrl-C comes" (
-  samples: List<Sample>,
-  tenths: Draw,
-) with scenarios {
-  var list = "kind,priority,{header}blind,high,Blind,C,1,1,,,no_meter\n"
-  for row in rows_of(samples).lines() { list += ",,{row}\n" }
-  with_list(list, () => {
-    process = start_command(usual)
-    wait(100ms * tenths)
-    process.signal(:int)
-    expect process.wait_for_exit(3m) == 130
-    for id in 0..samples.size { expect process.stdout().count("<{id}>") == 1 }
-    expect process.stdout().count("Blind") == 1
-  })
-}
-
-test "a mistake in the list or the options exits with 2, before any switch moves" with scenarios {
-  with_block("Saab,A,10,25,,,\nKhoury,A,10,5,,,\n", () => {
-    expect run_command("x --limit 1 --imbalance 1")
-      == CommandResult { exit_code: 2, stderr: "bring-back: \"x\": no such file or folder\n" }
-    expect run_command(usual)
-      == CommandResult { exit_code: 2, stderr: "bring-back: line 3: surge is less than amps\n" }
-    expect run_command("block.csv --limit 100").stderr.contains("--imbalance")
-    expect run_command("{usual} --speed 0").stderr.contains("--speed")
-  })
-}
-
 test "an account that can't be written exits with 3" with scenarios {
   with_block("Saab,A,10,25,,,\n", () => {
     process = start_command(usual)
@@ -389,18 +364,6 @@ test "an account that can't be written exits with 3" with scenarios {
     expect process.wait_for_exit(1m) == 3
   })
 }
-
-const log_header = "name,peak,turn\n"
-const usual_with_log = "{usual} --log log.csv"
-
-fn with_log(rows: Str, log_rows: Str, scene: fn()) {
-  with_block(rows, () => {
-    write_file("log.csv", log_header + log_rows)
-    scene()
-  })
-}
-
-fn expect_log(rows: Str) { expect read_file("log.csv") == log_header + rows }
 
 test "a missing or empty logbook is begun, and changes nothing in the run" with scenarios {
   with_block("\"Saab, Sr.\",A,10,25,10,30,\nDead,B,5,9,,,dead\n", () => {
@@ -425,57 +388,12 @@ test "the peak of a meter that never settled is logged" with scenarios {
   })
 }
 
-test "the logbook is written after a signal, with the peak of a shed building" with scenarios {
-  with_block("Garage,A,10,40,80,90,\nSaab,A,10,25,,,\n", () => {
-    process = start_command(usual_with_log)
-    wait(1s)
-    (signal, exit_code) = each((unix.SignalKind.int, 130), (:term, 143), (:hup, 129))
-    process.signal(signal)
-    expect process.wait_for_exit(1m) == exit_code
-    expect process.stderr().contains("is being opened")
-    expect_log("Garage,90,0\nSaab,0,0\n")
-  })
-}
-
 test "the logbook is written even if the account is lost" with scenarios {
   with_block("Saab,A,10,25,,,\n", () => {
     process = start_command(usual_with_log)
     process.close_output()
     expect process.wait_for_exit(1m) == 3
     expect_log("Saab,25,0\n")
-  })
-}
-
-test "a bad logbook is refused before any switch moves, and left untouched" with scenarios {
-  with_list("name,phase,amps,surge\nBakery,A,10,30\n", () => {
-    (contents, message) = each(
-      (log_header + "Bakery,50,0\nbakery,35,1\n", "log.csv: line 3: bakery is listed twice"),
-      ("name,peak\nBakery,50\n", `log.csv: there's no "turn" column`),
-    )
-
-    write_file("log.csv", contents)
-    expect run_command("block.csv --limit 80 --imbalance 80 --speed 10 --log log.csv")
-      == CommandResult { exit_code: 2, stderr: "bring-back: {message}\n" }
-    expect read_file("log.csv") == contents
-  })
-}
-
-test "a logbook that can't be read isn't taken for an empty one" with scenarios {
-  with_block("Saab,A,10,25,,,\n", () => {
-    latin = concat([log_header, "Caf", [u8(0xe9)], ",50,0\n"])
-    write_file("log.csv", latin)
-    result = run_command(usual_with_log)
-    expect result.exit_code == 2 and result.stdout == "" and result.stderr.contains("log.csv")
-    expect scenarios.read_file_bytes("log.csv") == latin
-  })
-}
-
-test "a refused list begins no logbook, and the list can't be its own logbook" with scenarios {
-  with_block("Saab,A,10,25,,,\n", () => {
-    expect run_command("x --limit 1 --imbalance 1 --log log.csv").exit_code == 2
-    expect read_file("log.csv") is none
-    expect run_command("{usual} --log block.csv").exit_code == 2
-    expect read_file("block.csv") == header + "Saab,A,10,25,,,\n"
   })
 }
 
@@ -675,16 +593,6 @@ test "only a lack of room earns a turn, above even that of an unlisted building"
   })
 }
 
-test "a stopped run changes no turn, even of a building that could never fit" with scenarios {
-  with_log("Saab,A,10,50,,,\nKhoury,A,10,40,,,\nTower,A,60,101,,,\n", "Tower,0,3\n", () => {
-    process = start_command(usual_with_log)
-    wait(1s)
-    process.signal(:int)
-    expect process.wait_for_exit(1m) == 130
-    expect_log("Tower,0,3\nSaab,50,0\nKhoury,0,0\n")
-  })
-}
-
 test "with room for only one of four homes, each has power once in four outages" with scenarios {
   var rows = ""
   for id in 0..4 { rows += "<{id}>,A,50,{50 + id},,,\n" }
@@ -787,28 +695,6 @@ test "--first matches a name as the list compares them" with scenarios {
   })
 }
 
-test "a name that isn't listed is refused before any switch moves, and repeated" with scenarios {
-  with_list("name,phase,amps,surge\nWater pumps,A,10,40\nBakery,A,10,30\n", () => {
-    name = each("Bakry", "Water", "")
-    expect run_command("block.csv --limit 100 --imbalance 100 --log log.csv --first '{name}'")
-      == CommandResult {
-        exit_code: 2,
-        stderr: "bring-back: --first: \"{name}\" isn't in the list\n",
-      }
-
-    expect read_file("log.csv") is none
-  })
-}
-
-test "--first is refused if it's given twice, though other options may be" with scenarios {
-  with_block("Saab,A,10,25,,,\nKhoury,B,5,9,,,\n", () => {
-    result = run_command("{usual} --first Saab --first {each("Saab", "Khoury")}")
-    expect result.exit_code == 2 and result.stdout == ""
-    expect result.stderr.contains("--first") and result.stderr.contains("only be given once")
-    expect run_command("{usual} --first Saab --limit 90").exit_code == 0
-  })
-}
-
 test "the help shows --first, and doesn't say that it can be repeated" with scenarios {
   with_block("", () => {
     result = run_command("--help")
@@ -823,16 +709,6 @@ test "a named building that doesn't fit is left off like any other, with a turn"
     result = run_command("{usual_with_log} --first Lift")
     expect result.exit_code == 1 and result.stdout == run_command(usual).stdout
     expect_log("Saab,25,0\nKhoury,9,0\nLift,0,1\n")
-  })
-}
-
-test "Ctrl-C sees out the named building's start, and closes nothing more" with scenarios {
-  with_block("Saab,A,10,50,,,\nKhoury,B,10,40,,,\n", () => {
-    process = start_command("{usual_with_log} --first Khoury")
-    wait(1s)
-    process.signal(:int)
-    expect process.wait_for_exit(1m) == 130
-    expect_log("Saab,0,0\nKhoury,40,0\n")
   })
 }
 
@@ -887,31 +763,6 @@ test "the logbook doesn't remember who was named, and the rest keep their order"
       Simulated peaks: 24 A on A, 0 A on B, 0 A on C; widest gap 24 A
 
       """)
-  })
-}
-
-test "a list with ditto marks is refused before any switch moves" with scenarios {
-  with_priorities = """
-    name,phase,amps,surge,kind,priority
-    Saab,A,10,20,homes,
-    Khoury,B,10,20,",low
-    Care home,C,10,20,",high
-
-    """
-  in_last_column = """
-    name,phase,amps,surge,kind
-    Saab,A,10,20,homes
-    Haddad,A,10,20,homes
-    Khoury,B,10,20,"
-    Care home,C,10,20,"
-
-    """
-  (list, line) = each((with_priorities, 3), (in_last_column, 4))
-  with_list(list, () => {
-    expect run_command("{usual} --speed 10") == CommandResult {
-      exit_code: 2,
-      stderr: "bring-back: line {line}: a cell has a line break; look for a stray \" mark\n",
-    }
   })
 }
 
