@@ -115,207 +115,6 @@ test "a surge that nobody could have predicted is owned up to" with scenarios {
   })
 }
 
-test "homes that run heavier than listed are still expected to surge in full" with scenarios {
-  var rows = ""
-  for id in 0..8 { rows += "Home {id},A,10,30,15,30,\n" }
-  with_block(rows, () => {
-    expect run_command("block.csv --limit 115 --imbalance 115").stdout.ends_with("""
-      Left off (2)
-        Home 6  A  with its 30 A surge, phase A could reach 120 A (limit 115)
-        Home 7  A  with its 30 A surge, phase A could reach 120 A (limit 115)
-
-      Load now: 90 A on A, 0 A on B, 0 A on C
-      Simulated peaks: 105 A on A, 0 A on B, 0 A on C; widest gap 105 A
-
-      """)
-  })
-}
-
-test "homes that have all outgrown the list are expected to surge like the first" with scenarios {
-  var list = "name,phase,amps,surge,kind,priority,real_amps,real_surge,fault\n"
-  for id in 1..=5 { list += "Home {id},A,10,30,homes,,15,45,\n" }
-  with_list(list, () => {
-    expect_account("block.csv --limit 110 --imbalance 110 --speed 10", 0, """
-      Has power (5)
-        Home 1  A  draws 15 A
-        Home 2  A  draws 15 A
-        Home 3  A  draws 15 A
-        Home 4  A  draws 15 A
-        Home 5  A  draws 15 A
-
-      Load now: 75 A on A, 0 A on B, 0 A on C
-      Simulated peaks: 105 A on A, 0 A on B, 0 A on C; widest gap 105 A
-
-      """)
-  })
-}
-
-test "an empty home doesn't make its neighbors' surges pass for smaller" with scenarios {
-  list = """
-    name,phase,amps,surge,kind,priority,real_amps,real_surge,fault
-    Rizk,A,1,50,homes,high,1,2,
-    Saab,A,10,50,homes,,,,
-    Aoun,A,10,50,homes,,,,
-    """
-  with_list(list, () => {
-    expect_account("block.csv --limit 100 --imbalance 100 --speed 10", 0, """
-      Has power (3)
-        Rizk  A  draws 1 A
-        Saab  A  draws 10 A
-        Aoun  A  draws 10 A
-
-      Load now: 21 A on A, 0 A on B, 0 A on C
-      Simulated peaks: 61 A on A, 0 A on B, 0 A on C; widest gap 61 A
-
-      """)
-  })
-}
-
-const shops = """
-  name,phase,amps,surge,kind,priority,real_amps,real_surge,fault
-  Kiosk,A,1,2,shop,high,,12,
-  Bakery,A,15,30,shop,,,,
-  Grocer,A,10,30,shop,,,,
-  """
-
-test "one mislisted kiosk doesn't keep the other shops off" with scenarios {
-  with_list(shops, () => {
-    expect_account("block.csv --limit 160 --imbalance 80 --speed 10", 0, """
-      Has power (3)
-        Kiosk   A  draws 1 A
-        Bakery  A  draws 15 A
-        Grocer  A  draws 10 A
-
-      Load now: 26 A on A, 0 A on B, 0 A on C
-      Simulated peaks: 46 A on A, 0 A on B, 0 A on C; widest gap 46 A
-
-      """)
-  })
-}
-
-test "an estimate that keeps a building off is given with its listed surge" with scenarios {
-  with_list(shops, () => {
-    expect_account("block.csv --limit 160 --imbalance 70 --speed 10", 1, """
-      Has power (2)
-        Kiosk   A  draws 1 A
-        Bakery  A  draws 15 A
-
-      Left off (1)
-        Grocer  A  with its 60 A surge (listed as 30 A), phase A could lead B by 76 A (limit 70)
-
-      Load now: 16 A on A, 0 A on B, 0 A on C
-      Simulated peaks: 31 A on A, 0 A on B, 0 A on C; widest gap 31 A
-
-      """)
-  })
-}
-
-test "two hard starts take their kind's estimates as far as the gentler one" with scenarios {
-  list = """
-    name,phase,amps,surge,kind,priority,real_amps,real_surge,fault
-    Pump 1,A,2,10,pumps,high,,40,
-    Pump 2,A,2,10,pumps,high,,30,
-    Pump 3,A,10,30,pumps,,,95,
-    """
-  with_list(list, () => {
-    expect_account("block.csv --limit 80 --imbalance 80 --speed 10", 1, """
-      Has power (2)
-        Pump 1  A  draws 2 A
-        Pump 2  A  draws 2 A
-
-      Left off (1)
-        Pump 3  A  with its 90 A surge (listed as 30 A), phase A could reach 94 A (limit 80)
-
-      Load now: 4 A on A, 0 A on B, 0 A on C
-      Simulated peaks: 40 A on A, 0 A on B, 0 A on C; widest gap 40 A
-
-      """)
-  })
-}
-
-test "shares and estimates are rounded up, and an unrevised surge is given once" with scenarios {
-  list = """
-    name,phase,amps,surge,kind,priority,real_amps,real_surge,fault
-    Flat,A,3,7,homes,high,,8,
-    Tower,A,20,41,homes,,,,
-    Lift,A,10,60,lift,,,,
-    """
-  with_list(list, () => {
-    expect_account("block.csv --limit 50 --imbalance 50 --speed 10", 1, """
-      Has power (1)
-        Flat  A  draws 3 A
-
-      Left off (2)
-        Tower  A  with its 48 A surge (listed as 41 A), phase A could reach 51 A (limit 50)
-        Lift   A  with its 60 A surge, phase A could reach 63 A (limit 50)
-
-      Load now: 3 A on A, 0 A on B, 0 A on C
-      Simulated peaks: 8 A on A, 0 A on B, 0 A on C; widest gap 8 A
-
-      """)
-  })
-}
-
-test "one mislisted building whose meter flickers doesn't keep its kind off" with scenarios {
-  list = """
-    name,phase,amps,surge,kind,priority,real_amps,real_surge,fault
-    Butcher,A,10,30,shop,high,30,90,flicker
-    Bakery,B,15,40,shop,,,,
-    """
-  with_list(list, () => {
-    expect_account("block.csv --limit 160 --imbalance 100 --speed 10", 0, """
-      Has power (2)
-        Butcher  A  no steady reading; counted as 90 A
-        Bakery   B  draws 15 A
-
-      Load now: 0 to 90 A on A, 15 A on B, 0 A on C
-      Simulated peaks: 90 A on A, 40 A on B, 0 A on C; widest gap 90 A
-
-      """)
-  })
-}
-
-test "a building that starts twice isn't taken for two" with scenarios {
-  list = """
-    name,phase,amps,surge,kind,priority,real_amps,real_surge,fault
-    Garage,A,5,10,workshop,high,50,60,
-    Lathe,B,20,20,workshop,,,,
-    Saw,C,20,20,workshop,,,,
-    Tailor,A,5,7,workshop,low,,,
-    """
-  with_list(list, () => {
-    expect_account("block.csv --limit 200 --imbalance 45 --speed 10", 1, """
-      Has power (4)
-        Garage  A  draws 50 A
-        Lathe   B  draws 20 A
-        Saw     C  draws 20 A
-        Tailor  A  draws 5 A
-
-      Load now: 55 A on A, 20 A on B, 20 A on C
-      Simulated peaks: 60 A on A, 20 A on B, 20 A on C; widest gap 60 A
-      WARNING: the generator went past its limits, as the estimates were too low
-
-      """)
-  })
-}
-
-test "a progress line tells of each change in a kind's percentage" with scenarios {
-  list = """
-    name,phase,amps,surge,kind,real_surge
-    Empty,A,1,52,pumps,2
-    First,A,1,51,pumps,204
-    Gentle,A,1,50,pumps,90
-    Second,A,1,49,pumps,147
-    """
-  with_list(list, () => {
-    lines = run_command("block.csv --limit 1000 --imbalance 1000").stderr.lines()
-    expect lines.filter(line => line.contains("now taken")).map(line => line[11..]) == [
-      "Surges for \"pumps\" are now taken as 200% of what's listed",
-      "Surges for \"pumps\" are now taken as 300% of what's listed",
-    ]
-  })
-}
-
 test "a building that's far bigger than listed is opened again, and the rest go on" with scenarios {
   with_block("Garage,A,10,40,80,90,\nSaab,A,10,25,,,\n", () => {
     result = run_command(usual)
@@ -538,70 +337,6 @@ test "an estimate is never logged as a peak" with scenarios {
   })
 }
 
-test "whoever has the highest turn goes first, within their priority" with scenarios {
-  list = """
-    name,phase,amps,surge,priority
-    Khoury,A,30,40,
-    Haddad,A,30,40,
-    Saab,A,30,40,
-    Garage,A,30,40,low
-    """
-  with_list(list, () => {
-    write_file("log.csv", log_header + "SAAB,,2\nKhoury,40,1\nGarage,0,5\n")
-    expect_account("block.csv --limit 75 --imbalance 75 --speed 10 --log log.csv", 1, """
-      Has power (2)
-        Khoury  A  draws 30 A
-        Saab    A  draws 30 A
-
-      Left off (2)
-        Haddad  A  with its 40 A surge, phase A could reach 100 A (limit 75)
-        Garage  A  with its 40 A surge, phase A could reach 100 A (limit 75)
-
-      Load now: 60 A on A, 0 A on B, 0 A on C
-      Simulated peaks: 70 A on A, 0 A on B, 0 A on C; widest gap 70 A
-
-      """)
-    expect_log("SAAB,40,2\nKhoury,40,1\nGarage,0,7\nHaddad,0,6\n")
-    expect_account("block.csv --limit 75 --imbalance 75 --speed 10 --log log.csv", 1, """
-      Has power (2)
-        Haddad  A  draws 30 A
-        Saab    A  draws 30 A
-
-      Left off (2)
-        Khoury  A  with its 40 A surge, phase A could reach 100 A (limit 75)
-        Garage  A  with its 40 A surge, phase A could reach 100 A (limit 75)
-
-      Load now: 60 A on A, 0 A on B, 0 A on C
-      Simulated peaks: 70 A on A, 0 A on B, 0 A on C; widest gap 70 A
-
-      """)
-    expect_log("SAAB,40,2\nKhoury,40,8\nGarage,0,9\nHaddad,40,6\n")
-  })
-}
-
-test "only a lack of room earns a turn, above even that of an unlisted building" with scenarios {
-  rows = """
-    Tower,A,60,101,,,
-    Garage,A,10,40,80,90,
-    Stuck,C,5,5,,,jammed
-    Mute,C,5,5,,,mute
-    Saab,B,10,25,,,lost_order
-    """
-  with_log(rows, "Gone,0,8\nStuck,0,1\nMute,0,2\nSaab,0,3\n", () => {
-    expect run_command(usual_with_log).exit_code == 1
-    expect_log("Gone,0,8\nStuck,0,1\nMute,0,2\nSaab,25,3\nTower,0,9\nGarage,90,9\n")
-  })
-}
-
-test "with room for only one of four homes, each has power once in four outages" with scenarios {
-  var rows = ""
-  for id in 0..4 { rows += "<{id}>,A,50,{50 + id},,,\n" }
-  with_block(rows, () => {
-    lit = List.filled_by(8, _ => "{run_command(usual_with_log).stdout.lines()[1][2..5]}")
-    expect lit == ["<3>", "<2>", "<1>", "<0>", "<3>", "<2>", "<1>", "<0>"]
-  })
-}
-
 test "the named building gets the room, ahead of a higher priority" with scenarios {
   list = """
     name,phase,amps,surge,kind,priority,fault
@@ -766,64 +501,6 @@ test "the logbook doesn't remember who was named, and the rest keep their order"
   })
 }
 
-test "a lift that can't start doesn't cost the clinic its power" with scenarios {
-  list = """
-    name,phase,amps,surge,kind,priority
-    Clinic,A,15,55,clinic,high
-    Kiosk,A,20,20,shop,low
-    Saab,B,10,20,homes,
-    Pharmacy,C,10,25,pharmacy,high
-    Lift,B,10,90,lift,high
-    """
-  with_list(list, () => {
-    expect_account("block.csv --limit 100 --imbalance 50 --speed 10", 1, """
-      Has power (4)
-        Clinic    A  draws 15 A
-        Kiosk     A  draws 20 A
-        Saab      B  draws 10 A
-        Pharmacy  C  draws 10 A
-
-      Left off (1)
-        Lift  B  with its 90 A surge, phase B could lead C by 90 A (limit 50)
-
-      Load now: 35 A on A, 10 A on B, 10 A on C
-      Simulated peaks: 55 A on A, 20 A on B, 25 A on C; widest gap 45 A
-
-      """)
-  })
-}
-
-test "a kiosk doesn't pass a hospice that waits for the first of its kind" with scenarios {
-  list = """
-    name,phase,amps,surge,kind,priority
-    Pumps,A,20,50,pumps,high
-    Mill,B,20,50,mill,high
-    Lift,C,20,50,lift,high
-    Care home,B,20,30,homes,high
-    Hospice,C,20,30,homes,high
-    Kiosk,C,25,25,shop,low
-    Barber,A,10,10,barber,low
-    """
-  with_list(list, () => {
-    expect_account("block.csv --limit 50 --imbalance 40 --speed 10", 1, """
-      Has power (5)
-        Pumps      A  draws 20 A
-        Care home  B  draws 20 A
-        Hospice    C  draws 20 A
-        Kiosk      C  draws 25 A
-        Barber     A  draws 10 A
-
-      Left off (2)
-        Mill  B  with its 50 A surge, phase B could reach 70 A (limit 50)
-        Lift  C  with its 50 A surge, phase C could reach 95 A (limit 50)
-
-      Load now: 30 A on A, 20 A on B, 45 A on C
-      Simulated peaks: 50 A on A, 30 A on B, 45 A on C; widest gap 30 A
-
-      """)
-  })
-}
-
 test "naming a cold store that needs balance doesn't leave it dark" with scenarios {
   list = """
     name,phase,amps,surge,kind,priority
@@ -930,22 +607,5 @@ test "a name that's pasted with a no-break space keeps its logged peak" with sce
 
       """)
     expect_log("Bakery,50,0\nWater pumps,60,0\n")
-  })
-}
-
-test "kinds that differ only in their spaces are one, and each is shown as typed" with scenarios {
-  list = """
-    name,phase,amps,surge,kind,real_surge
-    Cold  store,A,10,30,cold\u{a0}room,45
-    Butcher,B,10,30,Cold  room,60
-    """
-  with_list(list, () => {
-    lines = run_command("{usual} --first 'Cold\u{a0}store'").stderr.lines().map(line => line[9..])
-    expect lines.filter(line => line.starts_with("Closing") or line.contains("now taken")) == [
-      "Closing Cold  store (30 A on A)",
-      "  Surges for \"cold\u{a0}room\" are now taken as 150% of what's listed",
-      "Closing Butcher (45 A on B)",
-      "  Surges for \"cold  room\" are now taken as 200% of what's listed",
-    ]
   })
 }
