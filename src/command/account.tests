@@ -1,6 +1,6 @@
 // What the account says of each building, and the exit code that goes with it.
 import server/scenarios { run_command, start_command }
-import ../main { Sample, rows_of, usual, with_block, with_list }
+import ../main { Sample, expect_account, rows_of, usual, with_block, with_list }
 
 test "a block that fits is all reconnected" with scenarios {
   with_block("Saab,A,10,25,,,\nKhoury,B,12,20,11,20,\n", () => {
@@ -21,6 +21,16 @@ test "a block that fits is all reconnected" with scenarios {
       "Closing Khoury (20 A on B)",
       "  Khoury settled at 11 A, after a peak of 20 A",
     ]
+  })
+}
+
+test "a list with no buildings has only the totals, and exits with 0" with scenarios {
+  with_list("name,phase,amps,surge\n", () => {
+    expect_account("block.csv --limit 80 --imbalance 0 --speed 10", 0, """
+      Load now: 0 A on A, 0 A on B, 0 A on C
+      Simulated peaks: 0 A on A, 0 A on B, 0 A on C; widest gap 0 A
+
+      """)
   })
 }
 
@@ -53,6 +63,33 @@ test "the account says why each building was left off" with scenarios {
       Simulated peaks: 25 A on A, 9 A on B, 30 A on C; widest gap 30 A
 
       """
+  })
+}
+
+test "each sort of fault ends under the heading that's known to be true" with scenarios {
+  list = """
+    name,phase,amps,surge,kind,fault
+    Saab,A,10,25,homes,lost_order
+    Print shop,A,5,10,shop,jammed
+    Church hall,B,30,40,hall,mute
+    Garage,C,9,9,workshop,no_meter
+    """
+  with_list(list, () => {
+    expect_account("block.csv --limit 100 --imbalance 100 --speed 10", 1, """
+      Has power (2)
+        Saab    A  draws 10 A
+        Garage  C  no steady reading; counted as 9 A
+
+      Left off (1)
+        Print shop  A  its switch was still open after 3 attempts
+
+      Unknown, so treat as live and check by hand (1)
+        Church hall  B  its switch didn't answer; counted as 40 A
+
+      Load now: 10 A on A, 0 to 40 A on B, 0 to 9 A on C
+      Simulated peaks: 25 A on A, 40 A on B, 9 A on C; widest gap 40 A
+
+      """)
   })
 }
 

@@ -191,6 +191,33 @@ test "naming a cold store that needs balance doesn't leave it dark" with scenari
   })
 }
 
+test "the named building needs no way in, if going ahead would bring it on" with scenarios {
+  list = """
+    name,phase,amps,surge,kind
+    Cold store,C,25,35,cold
+    Kiosk,C,5,20,shop
+    Saab,A,15,20,homes
+    Mill,C,30,40,mill
+    School,B,25,35,school
+    """
+  with_list(list, () => {
+    expect_account("block.csv --limit 100 --imbalance 30 --first 'Cold store' --speed 10", 1, """
+      Has power (4)
+        Cold store  C  draws 25 A
+        Kiosk       C  draws 5 A
+        Saab        A  draws 15 A
+        School      B  draws 25 A
+
+      Left off (1)
+        Mill  C  with its 40 A surge, phase C could lead A by 55 A (limit 30)
+
+      Load now: 15 A on A, 25 A on B, 30 A on C
+      Simulated peaks: 20 A on A, 35 A on B, 40 A on C; widest gap 30 A
+
+      """)
+  })
+}
+
 test "the others start as usual if going ahead wouldn't bring the named one on" with scenarios {
   list = """
     name,phase,amps,surge,kind,priority

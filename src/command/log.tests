@@ -27,6 +27,20 @@ test "the peak of a meter that never settled is logged" with scenarios {
   })
 }
 
+test "only a lack of room earns a turn, above even that of an unlisted building" with scenarios {
+  rows = """
+    Tower,A,60,101,,,
+    Garage,A,10,40,80,90,
+    Stuck,C,5,5,,,jammed
+    Mute,C,5,5,,,mute
+    Saab,B,10,25,,,lost_order
+    """
+  with_log(rows, "Gone,0,8\nStuck,0,1\nMute,0,2\nSaab,0,3\n", () => {
+    expect run_command(usual_with_log).exit_code == 1
+    expect_log("Gone,0,8\nStuck,0,1\nMute,0,2\nSaab,25,3\nTower,0,9\nGarage,90,9\n")
+  })
+}
+
 test "an estimate is never logged as a peak" with scenarios {
   with_log("Saab,A,10,20,,,\nAoun,B,10,20,,,\nBlind,C,5,9,,,no_meter\n", "Saab,40,0\n", () => {
     expect run_command(usual_with_log).stderr.contains("Aoun (40 A on B)")
@@ -61,6 +75,44 @@ test "a wrong list strains the generator in only the first outage" with scenario
 
       """)
     expect_log("Bakery,50,0\nWater pumps,60,0\n")
+  })
+}
+
+test "a building that was opened again isn't started in the next outage" with scenarios {
+  list = """
+    name,phase,amps,surge,kind,real_amps,real_surge
+    Garage,A,10,40,workshop,70,80
+    Saab,A,10,25,homes,,
+    """
+  with_list(list, () => {
+    outage = "block.csv --limit 100 --imbalance 60 --log log.csv --speed 10"
+    first = run_command(outage)
+    expect first.exit_code == 1 and first.stderr.contains("opened")
+    expect first.stdout == """
+      Has power (1)
+        Saab  A  draws 10 A
+
+      Left off (1)
+        Garage  A  with its 80 A surge (listed as 40 A), phase A could lead B by 90 A (limit 60)
+
+      Load now: 10 A on A, 0 A on B, 0 A on C
+      Simulated peaks: 80 A on A, 0 A on B, 0 A on C; widest gap 80 A
+      WARNING: the generator went past its limits, as the estimates were too low
+
+      """
+    expect_log("Garage,80,1\nSaab,25,0\n")
+    expect_account(outage, 1, """
+      Has power (1)
+        Saab  A  draws 10 A
+
+      Left off (1)
+        Garage  A  with its 80 A surge (listed as 40 A), phase A could lead B by 90 A (limit 60)
+
+      Load now: 10 A on A, 0 A on B, 0 A on C
+      Simulated peaks: 25 A on A, 0 A on B, 0 A on C; widest gap 25 A
+
+      """)
+    expect_log("Garage,80,2\nSaab,25,0\n")
   })
 }
 

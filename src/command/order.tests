@@ -1,8 +1,6 @@
 // Who starts first when nobody is named, in one outage and from one to the next.
 import server/scenarios { run_command, write_file }
-import ../main {
-  expect_account, expect_log, log_header, usual_with_log, with_block, with_list, with_log,
-}
+import ../main { expect_account, expect_log, log_header, usual_with_log, with_block, with_list }
 
 test "a lift that can't start doesn't cost the clinic its power" with scenarios {
   list = """
@@ -26,6 +24,29 @@ test "a lift that can't start doesn't cost the clinic its power" with scenarios 
 
       Load now: 35 A on A, 10 A on B, 10 A on C
       Simulated peaks: 55 A on A, 20 A on B, 25 A on C; widest gap 45 A
+
+      """)
+  })
+}
+
+test "a lift with no way in still starts when a school draws more than listed" with scenarios {
+  list = """
+    name,phase,amps,surge,kind,priority,real_amps
+    Lift,A,10,50,lift,high,
+    Kiosk,A,5,5,shop,low,
+    Bakery,B,25,25,bakery,,
+    School,C,5,25,school,,25
+    """
+  with_list(list, () => {
+    expect_account("block.csv --limit 100 --imbalance 30 --speed 10", 0, """
+      Has power (4)
+        Lift    A  draws 10 A
+        Kiosk   A  draws 5 A
+        Bakery  B  draws 25 A
+        School  C  draws 25 A
+
+      Load now: 15 A on A, 25 A on B, 25 A on C
+      Simulated peaks: 55 A on A, 25 A on B, 25 A on C; widest gap 30 A
 
       """)
   })
@@ -100,20 +121,6 @@ test "whoever has the highest turn goes first, within their priority" with scena
 
       """)
     expect_log("SAAB,40,2\nKhoury,40,8\nGarage,0,9\nHaddad,40,6\n")
-  })
-}
-
-test "only a lack of room earns a turn, above even that of an unlisted building" with scenarios {
-  rows = """
-    Tower,A,60,101,,,
-    Garage,A,10,40,80,90,
-    Stuck,C,5,5,,,jammed
-    Mute,C,5,5,,,mute
-    Saab,B,10,25,,,lost_order
-    """
-  with_log(rows, "Gone,0,8\nStuck,0,1\nMute,0,2\nSaab,0,3\n", () => {
-    expect run_command(usual_with_log).exit_code == 1
-    expect_log("Gone,0,8\nStuck,0,1\nMute,0,2\nSaab,25,3\nTower,0,9\nGarage,90,9\n")
   })
 }
 

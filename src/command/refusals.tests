@@ -13,6 +13,13 @@ test "a mistake in the list or the options exits with 2, before any switch moves
   })
 }
 
+test "a misspelled column is refused, and named" with scenarios {
+  with_list("name,phase,amps,surge,priorty\nClinic,A,10,30,high\n", () => {
+    expect run_command("block.csv --limit 80 --imbalance 80 --speed 10")
+      == CommandResult { exit_code: 2, stderr: "bring-back: \"priorty\" isn't a known column\n" }
+  })
+}
+
 test "a name that isn't listed is refused before any switch moves, and repeated" with scenarios {
   with_list("name,phase,amps,surge\nWater pumps,A,10,40\nBakery,A,10,30\n", () => {
     name = each("Bakry", "Water", "")
@@ -79,6 +86,20 @@ test "a bad logbook is refused before any switch moves, and left untouched" with
     write_file("log.csv", contents)
     expect run_command("block.csv --limit 80 --imbalance 80 --speed 10 --log log.csv")
       == CommandResult { exit_code: 2, stderr: "bring-back: {message}\n" }
+    expect read_file("log.csv") == contents
+  })
+}
+
+test "a logbook whose names differ only in their spacing is refused, and untouched" with scenarios {
+  with_list("name,phase,amps,surge\nWater pumps,A,10,30\n", () => {
+    contents = log_header + "Water pumps,60,0\nWater  pumps,55,1\n"
+    write_file("log.csv", contents)
+    expect run_command("block.csv --limit 80 --imbalance 80 --log log.csv --speed 10")
+      == CommandResult {
+        exit_code: 2,
+        stderr: "bring-back: log.csv: line 3: Water  pumps is listed twice\n",
+      }
+
     expect read_file("log.csv") == contents
   })
 }
