@@ -1,8 +1,6 @@
 // The order of starts, on drawn lists that are true and have no faults.
 import random
-import ./block { Building, Phase, Priority }
-import ./dispatcher { Dispatcher }
-import ./supply { Limits }
+import ./block { Priority }
 
 // Of the starts that are under way, the one with the lowest `slowness` ends next.
 data Outage { buildings: List<Building>, limits: Limits, slowness: List<Int>, named: Size? = none }
