@@ -30,17 +30,12 @@ fn Dispatcher.close_next_group(edit self) -> List<Event> {
     return []
   }
 
-  awaited = @awaited()
-  var group = if awaited is some(id) { @close_alone(id) } else { @close_in_order() }
-  if not @board.is_busy() and (awaited else @first_worth_waiting_for()) is some(first) {
-    group = @close_ahead_of(first)
-  }
-
+  group = if @awaited() is some(id) { @close_for_named(id) } else { @close_in_order() }
   if group.is_empty() { [] } else { [:closing(group)] }
 }
 
-// The named building holds up all three phases while it's under way, or waiting for it would bring
-// it on. Otherwise it's like any other.
+// Returns the named building if it holds up all three phases, as it does while it's under way, fits
+// or can be brought on. Otherwise it's like any other.
 fn Dispatcher.awaited(self) -> Size? {
   claim if result is some(id) {
     @named == id and (@board.circuits[id].stage.is_busy or @board.circuits[id].stage is :waiting)
@@ -49,58 +44,101 @@ fn Dispatcher.awaited(self) -> Size? {
   }
 
   id = try @named
-  stage = @board.circuits[id].stage
-  if stage.is_busy or (stage is :waiting and @can_be_brought_on(id)) { id } else { none }
+  if @board.circuits[id].stage.is_busy { return id }
+  if not @is_waiting(id) { return none }
+  if @obstacle(@board.forecast(), id) is none { return id }
+  if Prospects.new(self).can_be_brought_on(@buildings[id].phase, @estimate(id)) { id } else { none }
 }
 
-fn Dispatcher.close_alone(edit self, id: Size) -> List<Start> {
+// The named building starts alone once nothing is under way. Until it fits, others go ahead of it.
+fn Dispatcher.close_for_named(edit self, id: Size) -> List<Start> {
   proved require not @was_stopped and not @has_unexpected_surge() and @named == id
   proved require @board.circuits[id].stage.is_busy or @board.circuits[id].stage is :waiting
-  claim @has_only_cleared(old self)
-  claim every other, circuit in @board.circuits {
-    other == id or circuit == (old @board.circuits)[other]
+  claim @has_only_cleared(old self) and @overlooks_nobody()
+  claim if (old self).is_named_due() {
+    every other, circuit in @board.circuits {
+      other == id or circuit == (old @board.circuits)[other]
+    }
   }
 
-  claim if @is_finished() { identical(self, old self) and not @is_named_due() }
-
-  if not @board.is_busy() and @try_close(id) is some(start) { [start] } else { [] }
+  if @board.is_busy() { return [] }
+  if @try_close(id) is some(start) { [start] } else { @close_ahead_of(@buildings[id].phase) }
 }
 
-// A building that has to wait holds up its phase, so that those behind it can't take its room.
+// One pass along the queue. A building that has to wait may hold up its phase, so that those behind
+// it can't take its room.
+data Walk {
+  place: Size = 0,         // The next place to look at.
+  held: List<Phase> = [],  // In the order that they came to be held up.
+}
+
+// Whoever has been passed either has no room, or is on a phase that's held up.
+spec fn Dispatcher.has_passed_fairly(self, held: [Phase], place: Int) -> Bool {
+  place <= @queue.size and every ahead in 0..place {
+    held.has(@buildings[@queue[ahead]].phase) or not @could_start(@queue[ahead])
+  }
+}
+
+// Closes each building whose place has come. If that leaves nothing under way, waiting can't help,
+// so others go ahead of the first that holds up its phase.
 fn Dispatcher.close_in_order(edit self) -> List<Start> {
   proved require not @was_stopped and not @has_unexpected_surge() and not @is_named_due()
-  claim @has_only_cleared(old self) and not @is_named_due()
+  claim @has_only_cleared(old self) and not @is_named_due() and @overlooks_nobody()
 
-  lasting = @lasting_loads()
-  var group = List<Start>(), held = List<Phase>(), ways_in = WaysIn()
-  for place in 0..@queue.size {
-    invariant @has_only_cleared(old self) and not @is_named_due() and @are_current(ways_in)
-    invariant every phase: Phase { lasting.on(phase) <= board.most_on(@board.circuits, phase) }
-    invariant every ahead in 0..place {
-      held.has(@buildings[@queue[ahead]].phase) or not @could_start(@queue[ahead])
-    }
+  var group = List<Start>(), walk = Walk {}
+  while @next_to_start(edit walk) is some(id) {
+    invariant @has_only_cleared(old self) and not @is_named_due()
+    invariant @has_passed_fairly(walk.held, walk.place)
 
-    id = @queue[place]
-    phase = @buildings[id].phase
-    if held.has(phase) or not @is_worth_waiting_for(lasting, edit ways_in, id) { continue }
-    if not @awaits_first_of_kind(id) and @try_close(id) is some(start) {
-      group.push(start)
-      ways_in.clear()
-    } else {
-      held.push(phase)
-    }
+    if @try_close(id) is some(start) { group.push(start) }
   }
+
+  if not @board.is_busy() and walk.held.first() is some(phase) { return @close_ahead_of(phase) }
 
   group
 }
 
+// Walks on to the next building that may start now. This is where each of the others waits.
+fn Dispatcher.next_to_start(self, edit walk: Walk) -> Size? {
+  proved require @has_passed_fairly(walk.held, walk.place)
+  claim if result is some(id) {
+    walk.place > 0
+      and walk.place <= @queue.size
+      and @queue[walk.place - 1] == id
+      and @has_passed_fairly(walk.held, walk.place - 1)
+      and @passes_nobody(id)
+      and not @repeats_a_guess(id)
+  } else {
+    @has_passed_fairly(walk.held, @queue.size)
+  }
+
+  var prospects = Prospects.new(self)
+  while walk.place < @queue.size {
+    invariant @has_passed_fairly(walk.held, walk.place)
+
+    id = @queue[walk.place]
+    walk.place += 1
+    phase = @buildings[id].phase
+    if not @is_waiting(id) or walk.held.has(phase) { continue }
+
+    match prospects.of(phase, @estimate(id)) {
+      :fits if not @awaits_first_of_kind(id) => return id
+      :fits | :worth_waiting_for => walk.held.push(phase)
+      :no_way_in | :hopeless => {}
+    }
+
+    if Phase.all.all(each => walk.held.has(each)) { break }  // Nobody further on can start.
+  }
+
+  none
+}
+
 // When no phase's next building fits and waiting can't help, later ones may go ahead. Load on the
 // other phases may yet make room for the one they pass, so its own phase is the last resort.
-fn Dispatcher.close_ahead_of(edit self, first: Size) -> List<Start> {
+fn Dispatcher.close_ahead_of(edit self, own_phase: Phase) -> List<Start> {
   proved require not @was_stopped and @is_finished() and not @is_named_due()
-  claim @has_only_cleared(old self) and @overlooks_nobody()
+  claim @has_only_cleared(old self) and not @is_named_due() and @overlooks_nobody()
 
-  own_phase = @buildings[first].phase
   var group = List<Start>()
   for at, phase in Phase.all {
     invariant @has_only_cleared(old self) and not @is_named_due()
@@ -111,14 +149,14 @@ fn Dispatcher.close_ahead_of(edit self, first: Size) -> List<Start> {
       }
     }
 
-    if phase != own_phase and @close_any_on(phase) is some(start) { group.push(start) }
+    if phase != own_phase and @close_first_on(phase) is some(start) { group.push(start) }
   }
 
-  if group.is_empty() and @close_any_on(own_phase) is some(start) { group.push(start) }
+  if group.is_empty() and @close_first_on(own_phase) is some(start) { group.push(start) }
   group
 }
 
-fn Dispatcher.close_any_on(edit self, phase: Phase) -> Start? {
+fn Dispatcher.close_first_on(edit self, phase: Phase) -> Start? {
   proved require not @was_stopped and not @has_unexpected_surge() and not @is_named_due()
   claim @has_only_cleared(old self) and not @is_named_due()
   claim if result is none { identical(self, old self) } else { not @is_finished() }

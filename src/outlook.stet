@@ -13,9 +13,10 @@ pub data Outlook {
   kinds_under_way: List<Str>,  // These will have been measured by then.
 }
 
-// The largest surge that has a way in on this phase. The other phases' buildings settle one by one,
-// each time the first that fits. They never take room from this phase, so it's widest at the end.
-pub fn Outlook.way_in(self, phase: Phase) -> Int {
+// The most room that this phase would come to have, which a surge needs for a way in. The other
+// phases' buildings settle one by one, each time the first that fits. They never take room from
+// this phase, so it's widest at the end.
+pub fn Outlook.widest_room(self, phase: Phase) -> Int {
   var forecast = @forecast, others = @waiting.filter(each => each.phase != phase)
   loop {
     room = @limits.room(forecast)

@@ -17,7 +17,7 @@ fn before_the_mill() -> Outlook {
 }
 
 test "a way in is found one building at a time, going back to any that has come to fit" {
-  expect before_the_mill().way_in(:a) == 35
+  expect before_the_mill().widest_room(:a) == 35
 }
 
 test "in going ahead, a building waits for the first of its kind, as it will in the run" {

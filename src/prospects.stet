@@ -1,14 +1,80 @@
 // Looks ahead to see whether a building that doesn't fit is worth waiting for.
 part of dispatcher
 
-fn Dispatcher.can_be_brought_on(self, id: Size) -> Bool {
-  proved require id < @buildings.size
-  claim if @could_start(id) { result }
+// How things stand for a building that's waiting.
+type Prospect =
+  | fits               // There's room for it now.
+  | worth_waiting_for  // There may be room later, so it holds up its phase.
+  | no_way_in          // It needs load on both other phases, which wouldn't come.
+  | hopeless           // No order of starts could make room for it.
 
-  if @obstacle(@board.forecast(), id) is none { return true }
-  @could_fit_later(@lasting_loads(), id)
-    and @outlook()
-      .brings_on(@buildings[id].phase, @estimate(id), kind => @surges.has_measured(kind))
+// What can be foreseen from the board as it stands. Each search makes its own, and closes no
+// switch, so what it has worked out can't go stale.
+type Prospects {
+  run: read Dispatcher,
+  lasting: Loads,
+
+  // These are slow to work out on a long list, so that's done once, and only if they're needed.
+  room_now: Loads? = none,
+  widest_room_by_phase: Map<Phase, Int> = Map(),
+}
+  claim every phase: Phase {
+    @lasting.on(phase) <= board.most_on(@run.board.circuits, phase)
+  }
+  claim if @room_now is some(room) { @run.has_just_this_room(room) }
+
+spec fn Dispatcher.has_just_this_room(self, room: Loads) -> Bool {
+  every phase: Phase {
+    every surge: Int {
+      surge <= 0 or (surge <= room.on(phase)) == @board.has_room(phase, surge)
+    }
+  }
+}
+
+fn Prospects.new(run: Dispatcher) -> Prospects {
+  claim identical(result.run, run)
+
+  Prospects { run, lasting: run.lasting_loads() }
+}
+
+fn Prospects.of(edit self, phase: Phase, surge: Int) -> Prospect {
+  proved require surge > 0
+  claim (result is :fits) == @run.board.has_room(phase, surge)
+  claim identical(@run, old @run)
+
+  if @is_hopeless(phase, surge) { return :hopeless }
+
+  limits = @run.board.limits
+  room = @room_now else limits.room(@run.board.forecast())
+  @room_now = room
+  if surge <= room.on(phase) { return :fits }
+
+  if surge <= limits.imbalance or @has_way_in(phase, surge) {
+    :worth_waiting_for
+  } else {
+    :no_way_in
+  }
+}
+
+fn Prospects.has_way_in(edit self, phase: Phase, surge: Int) -> Bool {
+  surge <= @widest_room_by_phase.get_or_insert_by(phase, () => @run.outlook().widest_room(phase))
+}
+
+// Whether the named building's surge would come to fit, if others went ahead of it.
+fn Prospects.can_be_brought_on(self, phase: Phase, surge: Int) -> Bool {
+  not @is_hopeless(phase, surge)
+    and @run.outlook().brings_on(phase, surge, kind => @run.surges.has_measured(kind))
+}
+
+fn Prospects.is_hopeless(self, phase: Phase, surge: Int) -> Bool {
+  // It never rules out a building that fits now.
+  claim if @run.board.has_room(phase, surge) { not result }
+
+  limits = @run.board.limits
+  if @lasting.on(phase) + surge > limits.per_phase { return true }
+
+  // This is no rule, and only saves time: looking ahead would never find that much room.
+  surge > limits.most_room()
 }
 
 // The loads that no news will take away.
@@ -24,74 +90,6 @@ fn Dispatcher.lasting_loads(self) -> Loads {
   }
 
   loads
-}
-
-// At best, a phase starts from a whole imbalance behind the others and peaks a whole one ahead.
-fn Dispatcher.could_fit_later(self, lasting: Loads, id: Size) -> Bool {
-  // It never rules out a building that fits now.
-  claim if @could_start(id)
-      and lasting.on(@buildings[id].phase) <= board.most_on(@board.circuits, @buildings[id].phase) {
-    result
-  }
-
-  surge = @estimate(id)
-  lasting.on(@buildings[id].phase) + surge <= @board.limits.per_phase
-    and surge <= 2 * @board.limits.imbalance
-}
-
-// The largest surge that has a way in, for each phase that's been asked about since the board last
-// changed. Looking ahead for each building in turn would be too slow on a long list.
-type WaysIn = Map<Phase, Int>
-
-spec fn Dispatcher.fits_no_more_than(self, phase: Phase, widest: Int) -> Bool {
-  every surge: Int {
-    surge <= 0 or surge <= widest or not @board.has_room(phase, surge)
-  }
-}
-
-spec fn Dispatcher.are_current(self, ways_in: WaysIn) -> Bool {
-  every phase, widest in ways_in { @fits_no_more_than(phase, widest) }
-}
-
-// A surge above the allowed imbalance needs load on both other phases, which may never come.
-fn Dispatcher.is_worth_waiting_for(self, lasting: Loads, edit ways_in: WaysIn, id: Size) -> Bool {
-  proved require id < @buildings.size and @are_current(ways_in)
-  claim @are_current(ways_in)
-
-  // It never rules out a building that fits now.
-  claim if @could_start(id)
-      and lasting.on(@buildings[id].phase) <= board.most_on(@board.circuits, @buildings[id].phase) {
-    result
-  }
-
-  if not @is_waiting(id) or not @could_fit_later(lasting, id) { return false }
-  (phase, surge) = (@buildings[id].phase, @estimate(id))
-  surge <= @board.limits.imbalance or surge <= ways_in.get_or_insert_by(phase, () => @way_in(phase))
-}
-
-fn Dispatcher.first_worth_waiting_for(self) -> Size? {
-  claim if result is some(id) {
-    id < @buildings.size
-  } else {
-    every id in 0..@buildings.size { not @could_start(id) }
-  }
-
-  lasting = @lasting_loads()
-  var ways_in = WaysIn()
-  for place, id in @queue {
-    invariant @are_current(ways_in) and every ahead in @queue[..place] { not @could_start(ahead) }
-
-    if @is_worth_waiting_for(lasting, edit ways_in, id) { return id }
-  }
-
-  none
-}
-
-// A building that fits now has its way in, whatever the outlook.
-fn Dispatcher.way_in(self, phase: Phase) -> Int {
-  claim @fits_no_more_than(phase, result)
-
-  max(@board.limits.room(@board.forecast()).on(phase), @outlook().way_in(phase))
 }
 
 // The starts under way have settled, and a building that's being opened draws nothing.

@@ -108,6 +108,15 @@ pub fn Limits.room(self, forecast: Forecast) -> Loads {
   }
 }
 
+// No phase ever has more room than this. At best, it starts from a whole imbalance behind the
+// others and peaks a whole one ahead.
+pub fn Limits.most_room(self) -> Int { 2 * @imbalance }
+
+pub proof fn no_room_is_above_the_most(limits: Limits, forecast: Forecast, phase: Phase) {
+  require every each: Phase { forecast.least.on(each) <= forecast.most.on(each) }
+  claim limits.room(forecast).on(phase) <= limits.most_room()
+}
+
 // Whether this phase could be over its limit, or too far ahead of another.
 pub fn Limits.is_too_heavy(self, forecast: Forecast, phase: Phase) -> Bool {
   load = forecast.most.on(phase)
