@@ -2,7 +2,7 @@
 // A building's id is its position in the list.
 import ./block { Amps, Building, Phase }
 import ./circuit { Circuit, News }
-import ./supply { Forecast, Limits }
+import ./supply { Forecast, Limits, Loads }
 
 pub type Board { pub readonly limits: Limits, pub readonly circuits: List<Circuit> }
   // No switch is cleared to close more than three times, and none is given up on sooner.
@@ -69,6 +69,21 @@ pub fn Board.forecast(self) -> Forecast {
   }
 
   forecast
+}
+
+pub spec fn Board.has_just_this_room(self, room: Loads) -> Bool {
+  every phase: Phase {
+    every surge: Int {
+      surge <= 0 or (surge <= room.on(phase)) == @has_room(phase, surge)
+    }
+  }
+}
+
+// The largest surge that fits on each phase.
+pub fn Board.room(self) -> Loads {
+  claim @has_just_this_room(result)
+
+  @limits.room(@forecast())
 }
 
 // Sets aside room for the building's surge, and lets its switch close, if that fits.

@@ -1,5 +1,3 @@
-import ./supply { Loads }
-
 // Buildings 0 and 1 are on phase A, 2 is on B and 3 is on C.
 fn board(per_phase: block.PositiveAmps, imbalance: Amps) -> Board {
   phases: [Phase] = [:a, :a, :b, :c]

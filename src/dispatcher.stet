@@ -3,8 +3,9 @@
 import ./block { Amps, Building, Phase }
 import ./board { Board }
 import ./circuit { Circuit, News, Stage }
+import ./lineup { Candidate, Lineup, are_in_order }
 import ./logbook { Logbook }
-import ./outlook { Candidate, Outlook }
+import ./outlook { Outlook }
 import ./supply { Breach, Forecast, Limits, Loads }
 import ./surges { Surges }
 

@@ -402,7 +402,9 @@ test "in the outlook, starts have settled as listed, and what's being opened dra
   expect dispatcher.outlook() == Outlook {
     limits: dispatcher.board.limits,
     forecast: Forecast { least: Loads { a: 10, b: 7 }, most: Loads { a: 10, b: 7, c: 15 } },
-    waiting: [Candidate { phase: :b, amps: 10, estimate: 20, kind: "homes" }],
-    kinds_under_way: ["homes"],
+    waiting: [Candidate { place: 2, phase: :b, estimate: 20, building: buildings[1] }],
   }
+
+  // The homes count as measured, since one of them is under way.
+  expect dispatcher.kinds_measured_by_then() == Set.of(["on", "opening", "homes"])
 }

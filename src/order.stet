@@ -98,7 +98,7 @@ fn Dispatcher.close_in_order(edit self) -> List<Start> {
   group
 }
 
-// Walks on to the next building that may start now. This is where each of the others waits.
+// Walks on to the next building that may start now. The `match` says why each of the others waits.
 fn Dispatcher.next_to_start(self, edit walk: Walk) -> Size? {
   proved require @has_passed_fairly(walk.held, walk.place)
   claim if result is some(id) {
@@ -133,44 +133,80 @@ fn Dispatcher.next_to_start(self, edit walk: Walk) -> Size? {
   none
 }
 
-// When no phase's next building fits and waiting can't help, later ones may go ahead. Load on the
-// other phases may yet make room for the one they pass, so its own phase is the last resort.
+// Closes the group that goes ahead of a building on this phase.
 fn Dispatcher.close_ahead_of(edit self, own_phase: Phase) -> List<Start> {
   proved require not @was_stopped and @is_finished() and not @is_named_due()
   claim @has_only_cleared(old self) and not @is_named_due() and @overlooks_nobody()
 
+  chosen = @group_ahead_of(own_phase)
   var group = List<Start>()
-  for at, phase in Phase.all {
+  for at, id in chosen {
     invariant @has_only_cleared(old self) and not @is_named_due()
-    invariant if group.is_empty() { identical(self, old self) } else { not @is_finished() }
-    invariant if group.is_empty() {
-      every id in 0..@buildings.size {
-        @buildings[id].phase == own_phase or Int(@buildings[id].phase) >= at or not @could_start(id)
-      }
+    invariant if at == 0 { identical(self, old self) } else { not @is_finished() }
+    invariant every other in 0..@buildings.size {
+      ((old self).could_start(other) or not @could_start(other))
+        and (not @board.circuits[other].stage.is_busy or chosen[..at].has(other))
     }
 
-    if phase != own_phase and @close_first_on(phase) is some(start) { group.push(start) }
+    if @try_close(id) is some(start) { group.push(start) }
   }
 
-  if group.is_empty() and @close_first_on(own_phase) is some(start) { group.push(start) }
   group
 }
 
-fn Dispatcher.close_first_on(edit self, phase: Phase) -> Start? {
-  proved require not @was_stopped and not @has_unexpected_surge() and not @is_named_due()
-  claim @has_only_cleared(old self) and not @is_named_due()
-  claim if result is none { identical(self, old self) } else { not @is_finished() }
-  claim if @is_finished() {
-    every id in 0..@buildings.size { @buildings[id].phase != phase or not @could_start(id) }
+fn Dispatcher.group_ahead_of(self, own_phase: Phase) -> List<Size> {
+  proved require @is_finished()
+  claim every id in result {
+    id < @buildings.size and @could_start(id) and @passes_nobody(id)
   }
 
-  forecast = @board.forecast()
-  chosen = try @queue.first_where(id => {
-    @is_waiting(id) and @buildings[id].phase == phase and @obstacle(forecast, id) is none
-  })
+  claim if result.is_empty() {
+    every id in 0..@buildings.size { not @could_start(id) }
+  }
 
-  // One that waits only for the first of its kind keeps its place.
-  if @awaits_first_of_kind(chosen) { none } else { @try_close(chosen) }
+  claim every later in 0..result.size {
+    kind = @buildings[result[later]].kind
+    @surges.has_measured(kind)
+      or every earlier in 0..later { @buildings[result[earlier]].kind != kind }
+  }
+
+  var waiting = Lineup.new(@candidates(), @surges.measured_kinds())
+  group = waiting.take_group(own_phase, @board.room())
+  prove every each in group { @is_waiting_as(each) }
+  prove every later, each in group {
+    @surges.has_measured(each.building.kind)
+      or every earlier in 0..later { group[earlier].building.kind != each.building.kind }
+  }
+
+  group.map(each => @queue[each.place])
+}
+
+// The candidate is a building that's waiting, with its current estimate.
+spec fn Dispatcher.is_waiting_as(self, candidate: Candidate) -> Bool {
+  candidate.place < @queue.size
+    and @board.circuits[@queue[candidate.place]].stage is :waiting
+    and candidate.phase == @buildings[@queue[candidate.place]].phase
+    and candidate.building.kind == @buildings[@queue[candidate.place]].kind
+    and candidate.estimate == @estimate(@queue[candidate.place])
+}
+
+// Everyone who's waiting, in the order of the queue.
+fn Dispatcher.candidates(self) -> List<Candidate> {
+  claim are_in_order(result) and every each in result { @is_waiting_as(each) }
+  claim every place, id in @queue {
+    @board.circuits[id].stage is not :waiting or any each in result { each.place == place }
+  }
+
+  var waiting = List<Candidate>()
+  for place, id in @queue {
+    invariant every each in waiting { each.place < place }
+
+    if not @is_waiting(id) { continue }
+    building = @buildings[id]
+    waiting.push(Candidate { place, phase: building.phase, estimate: @estimate(id), building })
+  }
+
+  waiting
 }
 
 fn Dispatcher.try_close(edit self, id: Size) -> Start? {

@@ -21,15 +21,7 @@ type Prospects {
   claim every phase: Phase {
     @lasting.on(phase) <= board.most_on(@run.board.circuits, phase)
   }
-  claim if @room_now is some(room) { @run.has_just_this_room(room) }
-
-spec fn Dispatcher.has_just_this_room(self, room: Loads) -> Bool {
-  every phase: Phase {
-    every surge: Int {
-      surge <= 0 or (surge <= room.on(phase)) == @board.has_room(phase, surge)
-    }
-  }
-}
+  claim if @room_now is some(room) { @run.board.has_just_this_room(room) }
 
 fn Prospects.new(run: Dispatcher) -> Prospects {
   claim identical(result.run, run)
@@ -44,12 +36,11 @@ fn Prospects.of(edit self, phase: Phase, surge: Int) -> Prospect {
 
   if @is_hopeless(phase, surge) { return :hopeless }
 
-  limits = @run.board.limits
-  room = @room_now else limits.room(@run.board.forecast())
+  room = @room_now else @run.board.room()
   @room_now = room
   if surge <= room.on(phase) { return :fits }
 
-  if surge <= limits.imbalance or @has_way_in(phase, surge) {
+  if surge <= @run.board.limits.imbalance or @has_way_in(phase, surge) {
     :worth_waiting_for
   } else {
     :no_way_in
@@ -63,7 +54,7 @@ fn Prospects.has_way_in(edit self, phase: Phase, surge: Int) -> Bool {
 // Whether the named building's surge would come to fit, if others went ahead of it.
 fn Prospects.can_be_brought_on(self, phase: Phase, surge: Int) -> Bool {
   not @is_hopeless(phase, surge)
-    and @run.outlook().brings_on(phase, surge, kind => @run.surges.has_measured(kind))
+    and @run.outlook().brings_on(phase, surge, @run.kinds_measured_by_then())
 }
 
 fn Prospects.is_hopeless(self, phase: Phase, surge: Int) -> Bool {
@@ -94,21 +85,28 @@ fn Dispatcher.lasting_loads(self) -> Loads {
 
 // The starts under way have settled, and a building that's being opened draws nothing.
 fn Dispatcher.outlook(self) -> Outlook {
-  var forecast = Forecast {}, waiting = List<Candidate>(), kinds_under_way = List<Str>()
-  for id in @queue {
-    (building, circuit) = (@buildings[id], @board.circuits[id])
-    Building { phase, amps, kind, .. } = building
+  claim are_in_order(result.waiting)
+
+  var forecast = Forecast {}
+  for id, circuit in @board.circuits {
+    phase = circuit.phase
     match circuit.stage {
-      :waiting => waiting.push(Candidate { phase, amps, estimate: @estimate(id), kind })
-      :closing | :silent | :starting => {
-        forecast = forecast.with_settled(phase, amps)
-        kinds_under_way.push(kind)
-      }
+      :closing | :silent | :starting => forecast = forecast.with_settled(phase, @buildings[id].amps)
       :on => forecast = forecast.with_settled(phase, circuit.steady)
       :unmetered | :unreachable => forecast = forecast.with_start(phase, circuit.most())
-      :opening | :given_up => {}
+      :waiting | :opening | :given_up => {}
     }
   }
 
-  Outlook { limits: @board.limits, forecast, waiting, kinds_under_way }
+  Outlook { limits: @board.limits, forecast, waiting: @candidates() }
+}
+
+// The kinds that will have been measured once nothing is under way.
+fn Dispatcher.kinds_measured_by_then(self) -> Set<Str> {
+  var kinds = @surges.measured_kinds()
+  for id, circuit in @board.circuits {
+    if circuit.stage.is_busy { _ = kinds.add(@buildings[id].kind) }
+  }
+
+  kinds
 }

@@ -58,6 +58,14 @@ pub fn Surges.new() -> Surges {
 
 pub fn Surges.has_measured(self, kind: Str) -> Bool { @by_kind.has(kind) }
 
+pub fn Surges.measured_kinds(self) -> Set<Str> {
+  claim every kind: Str { result.has(kind) == @has_measured(kind) }
+
+  var kinds = Set<Str>()
+  for kind, _ in @by_kind { _ = kinds.add(kind) }
+  kinds
+}
+
 pub fn Surges.percent(self, kind: Str) -> Percent { @by_kind.get(kind)?.percent else 100 }
 
 pub fn Surges.own_peak(self, name: Str) -> Amps { @peak_by_name.get(name) else 0 }
