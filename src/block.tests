@@ -81,7 +81,7 @@ test "cells that look alike in the list are the same name, and the same kind" {
 
 test "no kind can add a line to the progress, or change how the terminal shows it" (cell: Text) {
   if any_line_break.any(mark => cell.contains(mark)) {
-    expect kind_of(cell) fails BadList { .. }
+    expect kind_of(cell) fails sheet.BadSheet { .. }
   } else {
     expect not with_kind(cell).shown_kind.chars.any(c => c.is_unsafe_to_print())
   }

@@ -1,6 +1,8 @@
 // What's kept from one outage to the next: each building's highest peak, and its turn.
 import csv
-import ./block { Amps, BadList, visible_key }
+import ./block { Amps }
+import ./sheet { NamedRow }
+import ./spelling { visible_key }
 import ./turn { Turn }
 
 data Entry { name: Text, peak: Amps = 0, turn: Turn = Turn {} }
@@ -144,35 +146,22 @@ fn Logbook.highest_turn(self) -> Turn {
 
 data Row { name: Text, peak: Amps?, turn: Turn? }
 
+// `is_saved` has the compiler refuse a change to `Row` that couldn't read the logbooks that
+// operators already have. It compares the type with its record in saved/.
 Row is csv.Csv { is_saved = true }
+
+Row is NamedRow {
+  fn building_name(self) -> Str { @name }
+  fn mistake(self) -> Text? { none }
+}
 
 const columns: [Str] = ["name", "peak", "turn"]
 
 pub fn parse(text: Str) -> Logbook {
   if text.trim_prefix("\u{feff}").is_blank() { return Logbook {} }
-  read_rows(text) catch e {
-    match e {
-      BadList(problem) => fail problem
-      csv.ParseError(problem) => fail BadList { reason: "{problem}" }
-      csv.RecordError(problem) => fail BadList { reason: "{problem}" }
-    }
-  }
-}
 
-fn read_rows(text: Str) -> Logbook {
-  var reader = block.read_header(text, columns, [])
   var entries = Map<Text, Entry>()
-  while reader.next() {
-    row = reader.decode<Row>(csv.RecordOptions { trim_cells: true })
-    if block.name_mistake(row.name) is some(mistake) {
-      fail BadList { reason: "line {reader.line}: {mistake}" }
-    }
-
-    key = visible_key(row.name)
-    if entries.has(key) {
-      fail BadList { reason: "line {reader.line}: {row.name} is listed twice" }
-    }
-
+  for key, row in take sheet.read<Row>(text, columns) {
     entries[key] = Entry { name: row.name, peak: row.peak else 0, turn: row.turn else Turn {} }
   }
 

@@ -7,13 +7,14 @@ import sockets
 import system
 import tasks
 import ./account
-import ./block { Amps, BadList, Block, PositiveAmps }
+import ./block { Amps, Block, PositiveAmps }
 import ./board
 import ./crew
 import ./dispatcher
 import ./logbook { Logbook }
 import ./pace { Pace, Speed }
 import ./radio { Radio, Simulation }
+import ./sheet { BadSheet }
 import ./street { Street }
 import ./supply { Limits }
 import ./switches { Switches }
@@ -132,7 +133,7 @@ fn read_logbook(path: Path) -> Logbook {
   }
 
   text = io.read_text(path) catch io.Error { reason: :missing, .. } { "" }
-  logbook.parse(text) catch e { fail BadList { reason: "{path.display()}: {e.reason}" } }
+  logbook.parse(text) catch e { fail BadSheet { reason: "{path.display()}: {e.reason}" } }
 }
 
 fn report(exit_code: u8, message: Str) -> u8 {
@@ -161,7 +162,7 @@ fn main() -> u8 {
     read_logbook(path) catch e {
       return match e {
         io.Error(problem) => report(2, "{problem}")
-        BadList(problem) => report(2, problem.reason)
+        BadSheet(problem) => report(2, problem.reason)
       }
     }
   } else {
