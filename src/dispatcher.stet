@@ -26,8 +26,11 @@ pub type Dispatcher {
   queue: List<Size>,  // Every building's id, in the order that they should start.
   surges: Surges,     // What this run's meters have shown.
   floors: List<Int>,  // The least that each estimate may be, going by the logbook.
-  logged: ProofOnly<Logbook>,
   pub readonly was_stopped: Bool = false,
+
+  // The run needs only the queue and the floors that were made from the logbook. This is kept so
+  // that claims can speak of the logged peaks, and a build leaves it out.
+  logged: ProofOnly<Logbook>,
 }
   claim @board.circuits.size == @buildings.size
   claim every id in 0..@buildings.size { @board.circuits[id].phase == @buildings[id].phase }
@@ -237,6 +240,7 @@ pub fn Dispatcher.stop(edit self) -> List<Event> {
 
 pub fn Dispatcher.stage_of(self, id: Size) -> Stage { @board.circuits[id].stage }
 
+// A shared port keeps its dispatcher to itself, so the crew needs a method to get the outcome back.
 pub fn Dispatcher.snapshot(self) -> Dispatcher { self }
 
 // Returns the limit that stops a waiting building from starting, if there is one.

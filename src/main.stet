@@ -1,4 +1,4 @@
-// bring-back BLOCK --limit AMPS --imbalance AMPS [--log FILE] [--first NAME]
+// bring-back BLOCK --limit AMPS --imbalance AMPS [--speed N] [--log FILE] [--first NAME]
 //
 // Prints its progress on standard error, and the final account on standard output.
 import cli
@@ -6,16 +6,15 @@ import io
 import sockets
 import system
 import tasks
-import ./account
+import ./account { Account }
 import ./block { Amps, Block, PositiveAmps }
 import ./board
 import ./crew
-import ./dispatcher
+import ./dispatcher { Dispatcher }
 import ./logbook { Logbook }
 import ./pace { Pace, Speed }
 import ./radio { Radio, Simulation }
-import ./sheet { BadSheet }
-import ./street { Street }
+import ./street { Strain, Street }
 import ./supply { Limits }
 import ./switches { Switches }
 
@@ -30,9 +29,9 @@ claim never uses files except [files.read, io.save]
 claim never uses io.save except [run]
 
 // A run goes by the logbook that it will replace.
-claim before run(_, _, _, log, logged, _) {
-  if log is some(path) {
-    last read_logbook(path) returned book and identical(book, logged)
+claim before run(outage) {
+  if outage.log is some(path) {
+    last read_logbook(path) returned book and identical(book, outage.logged)
   }
 }
 
@@ -60,69 +59,37 @@ Options is cli.Cli {
   first as "--first NAME"
 }
 
-// Returns the exit code, which is 0 only if everyone has power and the generator kept its limits.
-fn run(
+// All that a run goes by. It's read and checked before any switch moves.
+data Outage {
   listed: Block,
   limits: Limits,
   speed: Speed,
-  log: Path?,
-  logged: Logbook,
-  named: Size?,
-) -> u8 {
-  // The account of this run is written once, or else the exit code says that it was lost.
-  claim before io.write_stdout(bytes) {
-    any crew.restore(buildings, given, _, _, first) returned ended {
-      buildings == listed.buildings
-        and first == named
-        and given == limits
-        and bytes.starts_with(account.of(ended).text())
-    }
-  }
+  named: Size?,     // The building that `--first` names.
+  log: Path?,       // Where the logbook is kept, if anywhere.
+  logged: Logbook,  // What it held when the run began.
+}
 
-  claim io.write_stdout.calls.size == 1 and (result == 3 or io.write_stdout returned _)
+// Why there will be no run.
+data Refusal { reason: Text }
 
-  // The old logbook is saved with this run's findings, or else the exit code says that it wasn't.
-  claim before io.save(path, bytes, _) {
-    log == path and any crew.restore(_, _, _, given, _) returned ended {
-      identical(given, logged) and bytes == logged.after(account.findings(ended)).text()
-    }
-  }
+fn read_outage(options: Options) -> Outage {
+  listed = read_list(options.block.path())
+  named = find_named(listed, options.first)
+  log = options.log?.path()
+  logged = if log is some(path) { read_logbook(path) } else { Logbook.new() }
+  limits = Limits { per_phase: options.limit, imbalance: options.imbalance }
+  Outage { listed, limits, speed: options.speed, named, log, logged }
+}
 
-  claim if log is none {
-    io.save never called
-  } else {
-    io.save.calls.size == 1 and (result == 3 or io.save returned _)
-  }
+fn read_list(path: Path) -> Block {
+  text = io.read_text(path) catch e { fail Refusal { reason: "{e}" } }
+  block.parse(text) catch e { fail Refusal { reason: e.reason } }
+}
 
-  pace = Pace.new(speed)
-  (outcome, strain) = with Simulation = Street.new(listed.realities) {
-    restored = with Switches = (Radio { pace }) {
-      crew.restore(listed.buildings, limits, pace, logged, named)
-    }
-
-    (restored, Simulation.strain())
-  }
-
-  // The logbook goes first, so that it isn't held up by an account that nobody is reading.
-  var is_log_lost = false
-  if log is some(path) {
-    updated = logged.after(account.findings(outcome))
-    tasks.uncanceled(forever, () => io.save(path, updated.text())) catch e {
-      is_log_lost = true
-      _ = report(3, "the logbook couldn't be written: {e}")
-    }
-  }
-
-  listing = account.of(outcome)
-  text = listing.text()
-    + account.load_line(outcome.board.forecast())
-    + account.strain_lines(strain, limits)
-  tasks.uncanceled(forever, () => io.write_stdout(text)) catch e {
-    return report(3, "the account was lost: {e}")
-  }
-
-  if is_log_lost { return 3 }
-  if listing.powered.size == listed.buildings.size and strain.is_within(limits) { 0 } else { 1 }
+fn find_named(listed: Block, first: FirstNames) -> Size? {
+  name = try first.first()
+  id = listed.find(name) else fail Refusal { reason: "--first: \"{name}\" isn't in the list" }
+  id
 }
 
 fn read_logbook(path: Path) -> Logbook {
@@ -132,13 +99,98 @@ fn read_logbook(path: Path) -> Logbook {
       or io.read_text(path, _) failed io.Error { reason: :missing, .. }
   }
 
-  text = io.read_text(path) catch io.Error { reason: :missing, .. } { "" }
-  logbook.parse(text) catch e { fail BadSheet { reason: "{path.display()}: {e.reason}" } }
+  text = io.read_text(path) catch e {
+    if e.reason is :missing { "" } else { fail Refusal { reason: "{e}" } }
+  }
+
+  logbook.parse(text) catch e { fail Refusal { reason: "{path.display()}: {e.reason}" } }
 }
 
-fn report(exit_code: u8, message: Str) -> u8 {
-  io.report(exit_code, "bring-back: {system.unquoted_line(message)}")
+// Returns the exit code, which is 0 only if everyone has power and the generator kept its limits.
+fn run(outage: Outage) -> u8 {
+  // The account of this run is written once, or else the exit code says that it was lost.
+  claim before io.write_stdout(bytes) {
+    any crew.restore(buildings, given, _, _, first) returned ended {
+      buildings == outage.listed.buildings
+        and first == outage.named
+        and given == outage.limits
+        and bytes.starts_with(account.of(ended).text())
+    }
+  }
+
+  claim io.write_stdout.calls.size == 1 and (result == 3 or io.write_stdout returned _)
+
+  // The old logbook is saved with this run's findings, or else the exit code says that it wasn't.
+  claim before io.save(path, bytes, _) {
+    outage.log == path and any crew.restore(_, _, _, given, _) returned ended {
+      identical(given, outage.logged)
+        and bytes == outage.logged.after(account.findings(ended)).text()
+    }
+  }
+
+  claim if outage.log is none {
+    io.save never called
+  } else {
+    io.save.calls.size == 1 and (result == 3 or io.save returned _)
+  }
+
+  (outcome, strain) = restore_simulated(outage)
+
+  // The logbook goes first, so that it isn't held up by an account that nobody is reading.
+  is_log_kept = save_logbook(outage, outcome)
+  listing = account.of(outcome)
+  is_printed = print_account(listing, outcome, strain)
+  exit_code(
+    is_all_written: is_log_kept and is_printed,
+    has_everyone_power: listing.powered.size == outage.listed.buildings.size,
+    kept_limits: strain.is_within(outage.limits),
+  )
 }
+
+table exit_code(is_all_written: Bool, has_everyone_power: Bool, kept_limits: Bool) -> u8 {
+  false | _    | _    => 3
+  true  | true | true => 0
+  true  | _    | _    => 1
+}
+
+// Returns how things stand at the end, and what the simulated generator really went through.
+fn restore_simulated(outage: Outage) -> (Dispatcher, Strain) {
+  pace = Pace.new(outage.speed)
+  with Simulation = Street.new(outage.listed.realities) {
+    outcome = with Switches = (Radio { pace }) {
+      crew.restore(outage.listed.buildings, outage.limits, pace, outage.logged, outage.named)
+    }
+
+    (outcome, Simulation.strain())
+  }
+}
+
+// Returns false, and says why, if there's a logbook and it couldn't be written.
+fn save_logbook(outage: Outage, outcome: Dispatcher) -> Bool {
+  path = outage.log else return true
+  updated = outage.logged.after(account.findings(outcome))
+  tasks.uncanceled(forever, () => io.save(path, updated.text())) catch e {
+    complain("the logbook couldn't be written: {e}")
+    return false
+  }
+
+  true
+}
+
+// Returns false, and says why, if the account couldn't be written.
+fn print_account(listing: Account, outcome: Dispatcher, strain: Strain) -> Bool {
+  text = listing.text()
+    + account.load_line(outcome.board.forecast())
+    + account.strain_lines(strain, outcome.board.limits)
+  tasks.uncanceled(forever, () => io.write_stdout(text)) catch e {
+    complain("the account was lost: {e}")
+    return false
+  }
+
+  true
+}
+
+fn complain(message: Str) { Log.line("bring-back: {system.unquoted_line(message)}") }
 
 // The library's help says that any list can be repeated, which isn't so of `FirstNames`.
 fn report_usage(problem: cli.Error) -> u8 {
@@ -149,33 +201,12 @@ fn report_usage(problem: cli.Error) -> u8 {
 
 fn main() -> u8 {
   options = cli.read<Options>("bring-back", prints_help: false) catch e { return report_usage(e) }
-  text = io.read_text(options.block.path()) catch e { return report(2, "{e}") }
-  listed = block.parse(text) catch e { return report(2, e.reason) }
-  var named: Size? = none
-  if options.first is [name] {
-    named = listed.find(name)
-    if named is none { return report(2, "--first: \"{name}\" isn't in the list") }
+  outage = read_outage(options) catch e {
+    complain(e.reason)
+    return 2
   }
 
-  log = options.log?.path()
-  logged = if log is some(path) {
-    read_logbook(path) catch e {
-      return match e {
-        io.Error(problem) => report(2, "{problem}")
-        BadSheet(problem) => report(2, problem.reason)
-      }
-    }
-  } else {
-    Logbook.new()
-  }
-
-  limits = Limits { per_phase: options.limit, imbalance: options.imbalance }
-  (exit_code, received) = sockets.until_signal(
-    [:int, :term, :hup],
-    grace,
-    () => run(listed, limits, options.speed, log, logged, named),
-  )
-
+  (code, received) = sockets.until_signal([:int, :term, :hup], grace, () => run(outage))
   if received is some(signal) { Signals.exit_with_signal(signal) }
-  exit_code
+  code
 }
