@@ -3,6 +3,7 @@ import ./block { Block, Fault, Phase, Priority, Reality }
 import ./radio { Radio, Simulation }
 import ./street { Strain, Street }
 import ./supply { Loads }
+import ./wire { Fate, FatesById, Wire }
 
 data Run { outcome: Dispatcher, strain: Strain, elapsed: Duration }
 
@@ -235,92 +236,6 @@ test "one odd building at most doubles the others' estimates, however often it s
   }
 }
 
-// What becomes of a call. An order that's held up lands after the switch's next answer, and one
-// that's stranded lands after the run.
-type Fate = arrives | lost | unanswered | held_up | stranded
-type FatesById = Map<Int, List<Fate>>
-
-data Delayed { id: Size, order: Order, serial: Int, fate: Fate }
-
-// A call to a building's switch, or with no order, to its meter.
-data Call { id: Size, order: Order? }
-
-// A street behind a link whose calls meet the fates that they're given, last first. After that
-// they arrive, unless `simulate` says otherwise.
-shared type Wire {
-  street: Street,
-  pace: Pace,
-  order_fates: FatesById,
-  reading_fates: FatesById,
-  delayed: List<Delayed> = [],
-  peaks_shown: Map<Int, Amps> = Map(),
-  last_close_at: Duration = 0s,
-  calls: List<Call> = [],
-}
-
-fn wire_to(
-  listed: Block,
-  order_fates: FatesById = Map(),
-  reading_fates: FatesById = Map(),
-) -> Wire {
-  Wire { street: Street.new(listed.realities), pace: Pace.new(1), order_fates, reading_fates }
-}
-
-fn next_fate(edit fates: FatesById, id: Size) -> Fate {
-  fates.get_or_insert(id, []).pop() else :arrives
-}
-
-fn Wire.land(edit self, is_due: fn(Delayed) -> Bool) {
-  for late in @delayed.filter(is_due) {
-    _ = @street.deliver(late.id, late.order, late.serial, @pace.elapsed())
-  }
-
-  @delayed.retain(late => not is_due(late))
-}
-
-// A call that's delayed this long times out. A fake that said `:timed_out` would be asked again.
-const beyond_patience_ms = 3000
-
-Wire is Switches {
-  fn send(edit self, id: Size, order: Order, serial: Int) -> Switches.send {
-    @calls.push(Call { id, order })
-    if order is :close { @last_close_at = @pace.elapsed() }
-    fate = if sim.should_fail("order", "stranded") {
-      :stranded
-    } else {
-      next_fate(edit @order_fates, id)
-    }
-
-    if fate is :held_up | :stranded { @delayed.push(Delayed { id, order, serial, fate }) }
-    answer = if fate is :arrives | :unanswered {
-      @street.deliver(id, order, serial, @pace.elapsed())
-    } else {
-      none
-    }
-
-    if fate is :arrives and answer is some(position) {
-      @land(late => late.id == id and late.fate is :held_up)
-      return :ok(position)
-    }
-
-    Sim.delay(beyond_patience_ms)
-    :malformed
-  }
-
-  fn read_meter(edit self, id: Size) -> Switches.read_meter {
-    @calls.push(Call { id, order: none })
-    fate = next_fate(edit @reading_fates, id)
-    answer = if fate is :lost { none } else { @street.read_meter(id, @pace.elapsed()) }
-    if fate is :arrives and answer is some(reading) {
-      @peaks_shown[id] = reading.peak
-      return :ok(reading)
-    }
-
-    Sim.delay(beyond_patience_ms)
-    :malformed
-  }
-}
-
 fn restore_until(
   stop_at: Duration,
   listed: Block,
@@ -333,32 +248,8 @@ fn restore_until(
   )
 }
 
-// Lets every delayed order land, and then compares what the dispatcher believes with the street.
-fn Wire.expect_beliefs_true(edit self, outcome: Dispatcher, listed: Block) {
-  @land(_ => true)
-  for id, each in outcome.board.circuits {
-    position = @street.position(id)
-    match each.stage {
-      :on => expect position == :closed and each.most() == listed.realities[id].amps
-      :unmetered => expect position == :closed and each.most() >= each.predicted
-      :waiting | :given_up => expect position == :open
-      :unreachable => expect each.most() >= each.predicted and each.least() == 0
-      :closing | :silent | :starting | :opening => panic("the run ended with work in progress")
-    }
-  }
-}
-
-// Any call but an order to close is part of an attempt that's under way. So the link may pass to
-// the named building, or from it to another, only with an order to close.
-fn Wire.expect_attempts_alone(self, named: Size) {
-  for at in 1..@calls.size {
-    (earlier, later) = (@calls[at - 1], @calls[at])
-    if (earlier.id == named) != (later.id == named) { expect later.order == :close }
-  }
-}
-
 test "a stranded order times out, and is followed by a check and a new one"
-    with Switches = wire_to(parse("x,A,10,30,x,,"), Map.of_pairs([(0, [Fate.stranded])])) {
+    with Switches = Wire(parse("x,A,10,30,x,,"), Map.of_pairs([(0, [Fate.stranded])])) {
   _ = restore(parse("x,A,10,30,x,,").buildings, roomy, Pace.new(1))
   expect Switches.send.calls.map(call => (call.args.order, call.result))
     == [(:close, :timed_out), (:check, :ok(:open)), (:close, :ok(:closed))]
@@ -369,7 +260,7 @@ fn tight_block() -> Block {
 }
 
 test "whatever the link loses or delays, the generator is safe and the stages are true"
-    with Switches = wire_to(tight_block()) {
+    with Switches = Wire(tight_block()) {
   limits = Limits { per_phase: 56, imbalance: 40 }
   stop_at = each(1h, 1s, 7s)
   outcome = simulate(() => restore_until(stop_at, tight_block(), limits))
@@ -381,7 +272,7 @@ test "whatever the link loses or delays, the generator is safe and the stages ar
 }
 
 test "whatever the link loses or delays, the named building starts first and alone"
-    with Switches = wire_to(tight_block()) {
+    with Switches = Wire(tight_block()) {
   limits = Limits { per_phase: 56, imbalance: 40 }
   outcome = simulate(() => restore_until(1h, tight_block(), limits, named: 3))
   Switches.expect_beliefs_true(outcome, tight_block())
@@ -413,14 +304,14 @@ fn misleading_block() -> Block {
 const narrow = Limits { per_phase: 50, imbalance: 50 }
 
 test "buildings that are opened again come back only if they fit"
-    with Switches = wire_to(misleading_block()) {
+    with Switches = Wire(misleading_block()) {
   outcome = restore(misleading_block().buildings, narrow, Pace.new(1))
   expect outcome.board.circuits.map(each => (each.stage, each.attempts))
     == [(:waiting, 1), (:on, 1), (:on, 2), (:on, 1)]
 }
 
 test "whatever the link loses or delays, the stages are true of buildings that were opened again"
-    with Switches = wire_to(misleading_block()) {
+    with Switches = Wire(misleading_block()) {
   stop_at = each(1h, 1s, 5s)
   outcome = simulate(() => restore_until(stop_at, misleading_block(), narrow))
   Switches.expect_beliefs_true(outcome, misleading_block())
@@ -452,7 +343,7 @@ test "over any link, with any list and a stop at any time, the rules hold" (
 
   limits = Limits { per_phase: 120, imbalance: 60 }
   stop_at = if stop_after is some(seconds) { 1s * seconds } else { 24h }
-  with Switches = wire_to(listed, order_fates, reading_fates) {
+  with Switches = Wire(listed, order_fates, reading_fates) {
     named = if pick is some(n) and samples.size > 0 { Size.of(Int(n) % samples.size) } else { none }
     outcome = restore_until(stop_at, listed, limits, named)
     Switches.expect_beliefs_true(outcome, listed)
@@ -482,7 +373,7 @@ test "a second outage is safe, however wrong the list's surges, once each has be
   }
 
   limits = Limits { per_phase: 200, imbalance: 100 }
-  with Switches = wire_to(listed) {
+  with Switches = Wire(listed) {
     outcome = restore(listed.buildings, limits, Pace.new(1), logbook.parse(rows))
     expect Switches.street.strain().is_within(limits)
     for id, each in outcome.board.circuits {
@@ -501,14 +392,14 @@ test "no order to close is sent after a stop, even to try a switch again" (
   for id, (_, fates) in samples { order_fates[id] = fates }
 
   stop_at = 1s * stop_after + 1ms
-  with Switches = wire_to(listed, order_fates) {
+  with Switches = Wire(listed, order_fates) {
     _ = restore_until(stop_at, listed, Limits { per_phase: 120, imbalance: 60 })
     expect Switches.last_close_at < stop_at
   }
 }
 
 test "orders that arrive after the run can't close a switch that was found open"
-    with Switches = wire_to(parse("x,A,10,30,x,,")) {
+    with Switches = Wire(parse("x,A,10,30,x,,")) {
   for _ in 0..circuit.max_attempts {
     Switches.send.answer_next(:timed_out)
     Switches.send.answer_next(:ok(:open))
