@@ -1,9 +1,10 @@
 import sim
-import ./block { Block, Fault, Phase, Priority, Reality }
+import ./block { Block, Fault, Phase, Reality }
 import ./radio { Radio, Simulation }
+import ./samples { Sample, Share, Tens, block_of, enlarged, limits_of, surging_to, twisted_block }
 import ./street { Strain, Street }
 import ./supply { Loads }
-import ./wire { Fate, FatesById, Wire }
+import ./wire { Fate, Fates, Wire }
 
 data Run { outcome: Dispatcher, strain: Strain, elapsed: Duration }
 
@@ -72,37 +73,6 @@ test "each fault ends in what's really known" {
 
 test "an empty block is finished at once" { expect run("", roomy).stages().is_empty() }
 
-type Tens = Int where 1 <= it <= 4
-
-// A gentle building surges half as much as it's listed to, and so do all of its kind.
-data Sample {
-  phase: Phase,
-  amps: Tens,
-  extra: Tens,
-  is_gentle: Bool,
-  priority: Priority,
-  fault: Fault?,
-}
-
-fn block_of(samples: [Sample]) -> Block {
-  var listed = Block {}
-  for id, sample in samples {
-    Sample { phase, priority, fault, .. } = sample
-    amps = 5 * sample.amps
-    surge = 2 * amps + 10 * (sample.extra - 1)
-    kind = "{sample.is_gentle}"
-    listed.buildings.push(Building { name: "{id}", phase, amps, surge, kind, priority })
-    listed.realities.push(Reality {
-      phase,
-      amps,
-      surge: if sample.is_gentle { surge / 2 } else { surge },
-      fault,
-    })
-  }
-
-  listed
-}
-
 // How a building ends up, if it ever gets a turn.
 table ending(fault: Fault?) -> Stage {
   none or some(:lost_order) or some(:lost_reply) => :on
@@ -136,7 +106,7 @@ test "any block that surges no more than listed is restored safely, as far as th
   per_phase: Tens,
   imbalance: Tens,
 ) {
-  limits = Limits { per_phase: 40 * per_phase, imbalance: 20 * imbalance }
+  limits = limits_of(per_phase, imbalance)
   done = run_block(block_of(samples), limits)
   expect done.strain.is_within(limits)
   for id, stage in done.stages() {
@@ -151,38 +121,28 @@ test "any block that surges no more than listed is restored safely, as far as th
   }
 }
 
-type Share = Int where 0 <= it <= 100
-
 test "a block that surges no more than listed is safe, whatever its buildings settle at" (
   samples: List<(Sample, Share)>,
   per_phase: Tens,
   imbalance: Tens,
 ) {
-  var listed = block_of(samples.map(((sample, _)) => sample))
-  for id, (_, share) in samples {
-    edit reality = listed.realities[id]
-    reality.amps = reality.surge * share / 100
-  }
-
-  limits = Limits { per_phase: 40 * per_phase, imbalance: 20 * imbalance }
+  listed = twisted_block(samples, (_, reality, share) => surging_to(reality, reality.surge, share))
+  limits = limits_of(per_phase, imbalance)
   done = run_block(listed, limits)
   expect done.strain.is_within(limits)
   for id, reality in listed.realities { expect done.outcome.estimate(id) >= reality.surge }
 }
 
 test "a block that keeps within its listed surges is safe, however each kind's starts differ" (
-  samples: List<(Sample, Share, Share)>,
+  samples: List<(Sample, (Share, Share))>,
   per_phase: Tens,
   imbalance: Tens,
 ) {
-  var listed = block_of(samples.map(((sample, _, _)) => sample))
-  for id, (_, of_listed, of_peak) in samples {
-    edit reality = listed.realities[id]
-    reality.surge = listed.buildings[id].surge * of_listed / 100
-    reality.amps = reality.surge * of_peak / 100
-  }
+  listed = twisted_block(samples, (building, reality, (of_listed, of_peak)) => {
+    surging_to(reality, building.surge * of_listed / 100, of_peak)
+  })
 
-  limits = Limits { per_phase: 40 * per_phase, imbalance: 20 * imbalance }
+  limits = limits_of(per_phase, imbalance)
   done = run_block(listed, limits)
   expect done.strain.is_within(limits)
   for id, building in listed.buildings { expect done.outcome.estimate(id) >= building.surge }
@@ -196,26 +156,19 @@ test "a kind that has outgrown the list by up to double is safe, whatever it set
   growth: GrowthInTenths,
   per_phase: Tens,
 ) {
-  var listed = block_of(samples.map(((sample, _)) => Sample { ..sample, is_gentle: false }))
-  for id, (sample, share) in samples {
-    surge = listed.buildings[id].surge * growth / 10
-    listed.realities[id] = Reality { phase: sample.phase, amps: surge * share / 100, surge }
-  }
+  of_one_kind = samples.map(((sample, share)) => (Sample { ..sample, is_gentle: false }, share))
+  listed = twisted_block(of_one_kind, (building, reality, share) => {
+    Reality { ..surging_to(reality, building.surge * growth / 10, share), fault: none }
+  })
 
   limits = Limits { per_phase: 100 + 40 * per_phase, imbalance: 140 }
   expect run_block(listed, limits).strain.is_within(limits)
 }
 
-fn enlarged(reality: Reality, times: Tens) -> Reality {
-  Reality { ..reality, amps: reality.amps * times, surge: reality.surge * times }
-}
-
 test "however wrong the list is, the run ends with the known loads within the limits" (
   samples: List<(Sample, Tens)>,
 ) {
-  var listed = block_of(samples.map(((sample, _)) => sample))
-  for id, (_, size) in samples { listed.realities[id] = enlarged(listed.realities[id], size) }
-
+  listed = twisted_block(samples, (_, reality, size) => enlarged(reality, size))
   limits = Limits { per_phase: 120, imbalance: 60 }
   expect limits.breach(run_block(listed, limits).outcome.board.forecast()) is none
 }
@@ -228,7 +181,7 @@ test "one odd building at most doubles the others' estimates, however often it s
 ) {
   (sample, surge, share) = odd
   var listed = block_of([sample] + others)
-  listed.realities[0] = Reality { ..listed.realities[0], amps: surge * share / 100, surge }
+  listed.realities[0] = surging_to(listed.realities[0], surge, share)
 
   outcome = run_block(listed, Limits { per_phase: 240, imbalance: 80 }).outcome
   for id in 1..listed.buildings.size {
@@ -249,7 +202,7 @@ fn restore_until(
 }
 
 test "a stranded order times out, and is followed by a check and a new one"
-    with Switches = Wire(parse("x,A,10,30,x,,"), Map.of_pairs([(0, [Fate.stranded])])) {
+    with Switches = Wire(parse("x,A,10,30,x,,"), [[Fate.stranded]]) {
   _ = restore(parse("x,A,10,30,x,,").buildings, roomy, Pace.new(1))
   expect Switches.send.calls.map(call => (call.args.order, call.result))
     == [(:close, :timed_out), (:check, :ok(:open)), (:close, :ok(:closed))]
@@ -321,7 +274,6 @@ test "whatever the link loses or delays, the stages are true of buildings that w
   expect garage.stage is not :on | :unmetered or garage.peak == 0
 }
 
-type Fates = List<Fate> where it.size <= 8
 type Seconds = Int where 0 <= it <= 40
 
 data Mishaps { orders: Fates, readings: Fates, times_listed: Tens }
@@ -332,15 +284,12 @@ test "over any link, with any list and a stop at any time, the rules hold" (
   stop_after: Seconds?,
   pick: u8?,
 ) {
-  var listed = block_of(samples.map(((sample, _)) => sample))
-  var order_fates = FatesById(), reading_fates = FatesById()
-  for id, (_, mishaps) in samples {
-    (order_fates[id], reading_fates[id]) = (mishaps.orders, mishaps.readings)
-    if not is_list_true {
-      listed.realities[id] = enlarged(listed.realities[id], mishaps.times_listed)
-    }
-  }
+  listed = twisted_block(samples, (_, reality, mishaps) => {
+    if is_list_true { reality } else { enlarged(reality, mishaps.times_listed) }
+  })
 
+  order_fates = samples.map(((_, mishaps)) => mishaps.orders)
+  reading_fates = samples.map(((_, mishaps)) => mishaps.readings)
   limits = Limits { per_phase: 120, imbalance: 60 }
   stop_at = if stop_after is some(seconds) { 1s * seconds } else { 24h }
   with Switches = Wire(listed, order_fates, reading_fates) {
@@ -365,12 +314,9 @@ test "over any link, with any list and a stop at any time, the rules hold" (
 test "a second outage is safe, however wrong the list's surges, once each has been logged" (
   samples: List<(Sample, Tens)>,
 ) {
-  var listed = block_of(samples.map(((sample, _)) => sample))
+  listed = twisted_block(samples, (_, reality, size) => enlarged(reality, size))
   var rows = "name,peak,turn\n"
-  for id, (_, size) in samples {
-    listed.realities[id] = enlarged(listed.realities[id], size)
-    rows += "{id},{listed.realities[id].surge},{size}\n"
-  }
+  for id, (_, size) in samples { rows += "{id},{listed.realities[id].surge},{size}\n" }
 
   limits = Limits { per_phase: 200, imbalance: 100 }
   with Switches = Wire(listed) {
@@ -388,9 +334,7 @@ test "no order to close is sent after a stop, even to try a switch again" (
 ) {
   sim.set_max_delay(0ms)  // Otherwise an order that's decided just before the stop goes just after.
   listed = block_of(samples.map(((sample, _)) => sample))
-  var order_fates = FatesById()
-  for id, (_, fates) in samples { order_fates[id] = fates }
-
+  order_fates = samples.map(((_, fates)) => fates)
   stop_at = 1s * stop_after + 1ms
   with Switches = Wire(listed, order_fates) {
     _ = restore_until(stop_at, listed, Limits { per_phase: 120, imbalance: 60 })

@@ -9,7 +9,7 @@ import ./switches { Order, Switches }
 // What becomes of a call. An order that's held up lands after the switch's next answer, and one
 // that's stranded lands after the run.
 pub type Fate = arrives | lost | unanswered | held_up | stranded
-pub type FatesById = Map<Int, List<Fate>>
+pub type Fates = List<Fate> where it.size <= 8
 
 data Delayed { id: Size, order: Order, serial: Int, fate: Fate }
 
@@ -21,24 +21,21 @@ pub data Call { id: Size, order: Order? }
 pub shared type Wire {
   pub readonly street: Street,
   pace: Pace,
-  order_fates: FatesById,
-  reading_fates: FatesById,
+  order_fates: List<Fates>,
+  reading_fates: List<Fates>,
   delayed: List<Delayed> = [],
   pub readonly peaks_shown: Map<Int, Amps> = Map(),
   pub readonly last_close_at: Duration = 0s,
   pub readonly calls: List<Call> = [],
 }
 
-pub fn Wire.new(
-  listed: Block,
-  order_fates: FatesById = Map(),
-  reading_fates: FatesById = Map(),
-) -> Wire {
+// The fates are in the order of the block's buildings.
+pub fn Wire.new(listed: Block, order_fates: [Fates] = [], reading_fates: [Fates] = []) -> Wire {
   Wire { street: Street.new(listed.realities), pace: Pace.new(1), order_fates, reading_fates }
 }
 
-fn next_fate(edit fates: FatesById, id: Size) -> Fate {
-  fates.get_or_insert(id, []).pop() else :arrives
+fn next_fate(edit fates: List<Fates>, id: Size) -> Fate {
+  if id < fates.size { fates[id].pop() else :arrives } else { :arrives }
 }
 
 fn Wire.land(edit self, is_due: fn(Delayed) -> Bool) {
