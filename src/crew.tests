@@ -1,67 +1,63 @@
 import sim
-import ./block { Block, Fault, Phase, Reality }
-import ./radio { Radio, Simulation }
+import ./block { Block, Fault, Reality }
 import ./samples { Sample, Share, Tens, block_of, enlarged, limits_of, surging_to, twisted_block }
-import ./street { Strain, Street }
 import ./supply { Loads }
+import ./trial { Trial, has_room, stages }
 import ./wire { Fate, Fates, Wire }
-
-data Run { outcome: Dispatcher, strain: Strain, elapsed: Duration }
 
 fn parse(rows: Str) -> Block {
   block.parse("name,phase,amps,surge,kind,real_surge,fault\n{rows}")
 }
 
-fn run(rows: Str, limits: Limits) -> Run { run_block(parse(rows), limits) }
-
-fn run_block(listed: Block, limits: Limits) -> Run {
-  pace = Pace.new(1)
-  with Simulation = Street.new(listed.realities) {
-    outcome = with Switches = (Radio { pace }) { restore(listed.buildings, limits, pace) }
-    Run { outcome, strain: Simulation.strain(), elapsed: pace.elapsed() }
-  }
-}
-
-fn Run.stages(self) -> List<Stage> { @outcome.board.circuits.map(each => each.stage) }
-
 const roomy = Limits { per_phase: 100, imbalance: 100 }
 
+fn one_building() -> Block { parse("x,A,10,30,x,,") }
+
 test "three phases take no longer than one" {
-  one = run("x,A,10,30,x,,", roomy)
-  three = run("x,A,10,30,x,,\ny,B,10,30,y,,\nz,C,10,30,z,,", roomy)
-  expect three.stages() == [:on, :on, :on]
-  expect three.elapsed < one.elapsed + 1s
+  began = Clock.monotonic()
+  _ = Trial { listed: one_building(), limits: roomy }.restore_by_radio()
+  between = Clock.monotonic()
+  listed = parse("x,A,10,30,x,,\ny,B,10,30,y,,\nz,C,10,30,z,,")
+  (outcome, _) = Trial { listed, limits: roomy }.restore_by_radio()
+  expect stages(outcome) == [:on, :on, :on]
+  expect Clock.monotonic() - between < between - began + 1s
 }
 
 test "surges that don't fit together take turns" {
-  done = run("x,A,10,60,x,,\ny,A,10,60,y,,\nz,A,10,60,z,,", roomy)
-  expect done.stages() == [:on, :on, :on]
-  expect done.strain.peaks == Loads { a: 80 }
+  listed = parse("x,A,10,60,x,,\ny,A,10,60,y,,\nz,A,10,60,z,,")
+  (outcome, strain) = Trial { listed, limits: roomy }.restore_by_radio()
+  expect stages(outcome) == [:on, :on, :on]
+  expect strain.peaks == Loads { a: 80 }
 }
 
 test "a revised estimate keeps the generator within its limit" {
   // As listed, y and z would start together, and then really draw 130 A with x.
-  done = run("x,A,10,30,homes,60,\ny,A,10,30,homes,60,\nz,A,10,30,homes,60,", roomy)
-  expect done.stages() == [:on, :on, :on]
-  expect done.strain.peaks == Loads { a: 80 }
+  listed = parse("x,A,10,30,homes,60,\ny,A,10,30,homes,60,\nz,A,10,30,homes,60,")
+  (outcome, strain) = Trial { listed, limits: roomy }.restore_by_radio()
+  expect stages(outcome) == [:on, :on, :on]
+  expect strain.peaks == Loads { a: 80 }
 }
 
 test "a wrong guess is made only once, even if the first switch's answer is lost" {
   limits = Limits { per_phase: 80, imbalance: 80 }
-  done = run("x,A,10,35,homes,60,lost_reply\ny,A,10,35,homes,60,", limits)
-  expect done.stages() == [:on, :on]
-  expect done.strain.peaks == Loads { a: 70 }
+  listed = parse("x,A,10,35,homes,60,lost_reply\ny,A,10,35,homes,60,")
+  (outcome, strain) = Trial { listed, limits }.restore_by_radio()
+  expect stages(outcome) == [:on, :on]
+  expect strain.peaks == Loads { a: 70 }
 }
 
 test "an invisible direction mark doesn't make a building a kind of its own" {
   limits = Limits { per_phase: 80, imbalance: 80 }
-  done = run("x,A,10,35,منازل,60,\ny,A,10,35,منازل\u{200f},60,", limits)
-  expect done.strain.peaks == Loads { a: 70 }
+  listed = parse("x,A,10,35,منازل,60,\ny,A,10,35,منازل\u{200f},60,")
+  (_, strain) = Trial { listed, limits }.restore_by_radio()
+  expect strain.peaks == Loads { a: 70 }
 }
 
 // The stages of a faulty building, and of one that only fits if the first isn't counted as 60 A.
 fn after_fault(fault: Str) -> List<Stage> {
-  run("x,A,10,60,x,,{fault}\ny,A,10,50,y,,", roomy).stages()
+  listed = parse("x,A,10,60,x,,{fault}\ny,A,10,50,y,,")
+  (outcome, _) = Trial { listed, limits: roomy }.restore_by_radio()
+  stages(outcome)
 }
 
 test "each fault ends in what's really known" {
@@ -71,7 +67,10 @@ test "each fault ends in what's really known" {
   expect after_fault("jammed") == [:given_up, :on]
 }
 
-test "an empty block is finished at once" { expect run("", roomy).stages().is_empty() }
+test "an empty block is finished at once" {
+  (outcome, _) = Trial { listed: parse(""), limits: roomy }.restore_by_radio()
+  expect stages(outcome).is_empty()
+}
 
 // How a building ends up, if it ever gets a turn.
 table ending(fault: Fault?) -> Stage {
@@ -81,41 +80,21 @@ table ending(fault: Fault?) -> Stage {
   some(:jammed)                                  => :given_up
 }
 
-// Works out from the final stages whether a surge would fit, without the board's help.
-fn has_room(outcome: Dispatcher, limits: Limits, phase: Phase, surge: Int) -> Bool {
-  var counted = [0; 3], certain = [0; 3]
-  counted[Int(phase)] = surge
-  for each in outcome.board.circuits {
-    line = Int(each.phase)
-    if each.stage is :on {
-      counted[line] += each.steady
-      certain[line] += each.steady
-    }
-
-    if each.stage is :unreachable | :unmetered { counted[line] += max(each.predicted, each.peak) }
-  }
-
-  [0, 1, 2].all(line => {
-    counted[line] <= limits.per_phase
-      and [1, 2].all(next => counted[line] - certain[(line + next) % 3] <= limits.imbalance)
-  })
-}
-
 test "any block that surges no more than listed is restored safely, as far as there's room" (
   samples: List<Sample>,
   per_phase: Tens,
   imbalance: Tens,
 ) {
   limits = limits_of(per_phase, imbalance)
-  done = run_block(block_of(samples), limits)
-  expect done.strain.is_within(limits)
-  for id, stage in done.stages() {
+  (outcome, strain) = Trial { listed: block_of(samples), limits }.restore_by_radio()
+  expect strain.is_within(limits)
+  for id, stage in stages(outcome) {
     if stage is :waiting {
-      expect not has_room(done.outcome, limits, samples[id].phase, done.outcome.estimate(id))
+      expect not has_room(outcome, limits, samples[id].phase, outcome.estimate(id))
     } else {
       expect stage == ending(samples[id].fault)
       if stage is :on {
-        expect done.outcome.board.circuits[id].steady == 5 * samples[id].amps
+        expect outcome.board.circuits[id].steady == 5 * samples[id].amps
       }
     }
   }
@@ -128,9 +107,9 @@ test "a block that surges no more than listed is safe, whatever its buildings se
 ) {
   listed = twisted_block(samples, (_, reality, share) => surging_to(reality, reality.surge, share))
   limits = limits_of(per_phase, imbalance)
-  done = run_block(listed, limits)
-  expect done.strain.is_within(limits)
-  for id, reality in listed.realities { expect done.outcome.estimate(id) >= reality.surge }
+  (outcome, strain) = Trial { listed, limits }.restore_by_radio()
+  expect strain.is_within(limits)
+  for id, reality in listed.realities { expect outcome.estimate(id) >= reality.surge }
 }
 
 test "a block that keeps within its listed surges is safe, however each kind's starts differ" (
@@ -143,9 +122,9 @@ test "a block that keeps within its listed surges is safe, however each kind's s
   })
 
   limits = limits_of(per_phase, imbalance)
-  done = run_block(listed, limits)
-  expect done.strain.is_within(limits)
-  for id, building in listed.buildings { expect done.outcome.estimate(id) >= building.surge }
+  (outcome, strain) = Trial { listed, limits }.restore_by_radio()
+  expect strain.is_within(limits)
+  for id, building in listed.buildings { expect outcome.estimate(id) >= building.surge }
 }
 
 type GrowthInTenths = Int where 10 <= it <= 20
@@ -162,7 +141,8 @@ test "a kind that has outgrown the list by up to double is safe, whatever it set
   })
 
   limits = Limits { per_phase: 100 + 40 * per_phase, imbalance: 140 }
-  expect run_block(listed, limits).strain.is_within(limits)
+  (_, strain) = Trial { listed, limits }.restore_by_radio()
+  expect strain.is_within(limits)
 }
 
 test "however wrong the list is, the run ends with the known loads within the limits" (
@@ -170,7 +150,8 @@ test "however wrong the list is, the run ends with the known loads within the li
 ) {
   listed = twisted_block(samples, (_, reality, size) => enlarged(reality, size))
   limits = Limits { per_phase: 120, imbalance: 60 }
-  expect limits.breach(run_block(listed, limits).outcome.board.forecast()) is none
+  (outcome, _) = Trial { listed, limits }.restore_by_radio()
+  expect limits.breach(outcome.board.forecast()) is none
 }
 
 type OddDraw = Int where 0 <= it <= 300
@@ -183,27 +164,16 @@ test "one odd building at most doubles the others' estimates, however often it s
   var listed = block_of([sample] + others)
   listed.realities[0] = surging_to(listed.realities[0], surge, share)
 
-  outcome = run_block(listed, Limits { per_phase: 240, imbalance: 80 }).outcome
+  limits = Limits { per_phase: 240, imbalance: 80 }
+  (outcome, _) = Trial { listed, limits }.restore_by_radio()
   for id in 1..listed.buildings.size {
     expect outcome.estimate(id) <= 2 * listed.buildings[id].surge
   }
 }
 
-fn restore_until(
-  stop_at: Duration,
-  listed: Block,
-  limits: Limits,
-  named: Size? = none,
-) -> Dispatcher {
-  tasks.cancel_when(
-    () => restore(listed.buildings, limits, Pace.new(1), named: named),
-    () => { _ = tasks.sleep(stop_at) },
-  )
-}
-
 test "a stranded order times out, and is followed by a check and a new one"
-    with Switches = Wire(parse("x,A,10,30,x,,"), [[Fate.stranded]]) {
-  _ = restore(parse("x,A,10,30,x,,").buildings, roomy, Pace.new(1))
+    with Switches = Wire(one_building(), [[Fate.stranded]]) {
+  _ = Trial { listed: one_building(), limits: roomy }.restore()
   expect Switches.send.calls.map(call => (call.args.order, call.result))
     == [(:close, :timed_out), (:check, :ok(:open)), (:close, :ok(:closed))]
 }
@@ -216,7 +186,7 @@ test "whatever the link loses or delays, the generator is safe and the stages ar
     with Switches = Wire(tight_block()) {
   limits = Limits { per_phase: 56, imbalance: 40 }
   stop_at = each(1h, 1s, 7s)
-  outcome = simulate(() => restore_until(stop_at, tight_block(), limits))
+  outcome = simulate(() => Trial { listed: tight_block(), limits, stop_at }.restore())
   Switches.expect_beliefs_true(outcome, tight_block())
   expect Switches.street.strain().is_within(limits)
   for id, each in outcome.board.circuits {
@@ -227,7 +197,7 @@ test "whatever the link loses or delays, the generator is safe and the stages ar
 test "whatever the link loses or delays, the named building starts first and alone"
     with Switches = Wire(tight_block()) {
   limits = Limits { per_phase: 56, imbalance: 40 }
-  outcome = simulate(() => restore_until(1h, tight_block(), limits, named: 3))
+  outcome = simulate(() => Trial { listed: tight_block(), limits, named: 3, stop_at: 1h }.restore())
   Switches.expect_beliefs_true(outcome, tight_block())
   expect Switches.street.strain().is_within(limits)
 
@@ -258,7 +228,7 @@ const narrow = Limits { per_phase: 50, imbalance: 50 }
 
 test "buildings that are opened again come back only if they fit"
     with Switches = Wire(misleading_block()) {
-  outcome = restore(misleading_block().buildings, narrow, Pace.new(1))
+  outcome = Trial { listed: misleading_block(), limits: narrow }.restore()
   expect outcome.board.circuits.map(each => (each.stage, each.attempts))
     == [(:waiting, 1), (:on, 1), (:on, 2), (:on, 1)]
 }
@@ -266,7 +236,7 @@ test "buildings that are opened again come back only if they fit"
 test "whatever the link loses or delays, the stages are true of buildings that were opened again"
     with Switches = Wire(misleading_block()) {
   stop_at = each(1h, 1s, 5s)
-  outcome = simulate(() => restore_until(stop_at, misleading_block(), narrow))
+  outcome = simulate(() => Trial { listed: misleading_block(), limits: narrow, stop_at }.restore())
   Switches.expect_beliefs_true(outcome, misleading_block())
 
   // The garage is only known to keep its power if its meter never gave it away.
@@ -294,7 +264,7 @@ test "over any link, with any list and a stop at any time, the rules hold" (
   stop_at = if stop_after is some(seconds) { 1s * seconds } else { 24h }
   with Switches = Wire(listed, order_fates, reading_fates) {
     named = if pick is some(n) and samples.size > 0 { Size.of(Int(n) % samples.size) } else { none }
-    outcome = restore_until(stop_at, listed, limits, named)
+    outcome = Trial { listed, limits, named, stop_at }.restore()
     Switches.expect_beliefs_true(outcome, listed)
     if named is some(id) { Switches.expect_attempts_alone(id) }
     if is_list_true { expect Switches.street.strain().is_within(limits) }
@@ -320,7 +290,7 @@ test "a second outage is safe, however wrong the list's surges, once each has be
 
   limits = Limits { per_phase: 200, imbalance: 100 }
   with Switches = Wire(listed) {
-    outcome = restore(listed.buildings, limits, Pace.new(1), logbook.parse(rows))
+    outcome = Trial { listed, limits, logged: logbook.parse(rows) }.restore()
     expect Switches.street.strain().is_within(limits)
     for id, each in outcome.board.circuits {
       expect each.attempts == 0 or each.predicted >= listed.realities[id].surge
@@ -337,19 +307,19 @@ test "no order to close is sent after a stop, even to try a switch again" (
   order_fates = samples.map(((_, fates)) => fates)
   stop_at = 1s * stop_after + 1ms
   with Switches = Wire(listed, order_fates) {
-    _ = restore_until(stop_at, listed, Limits { per_phase: 120, imbalance: 60 })
+    _ = Trial { listed, limits: Limits { per_phase: 120, imbalance: 60 }, stop_at }.restore()
     expect Switches.last_close_at < stop_at
   }
 }
 
 test "orders that arrive after the run can't close a switch that was found open"
-    with Switches = Wire(parse("x,A,10,30,x,,")) {
+    with Switches = Wire(one_building()) {
   for _ in 0..circuit.max_attempts {
     Switches.send.answer_next(:timed_out)
     Switches.send.answer_next(:ok(:open))
   }
 
-  outcome = restore(parse("x,A,10,30,x,,").buildings, roomy, Pace.new(1))
+  outcome = Trial { listed: one_building(), limits: roomy }.restore()
   expect outcome.stage_of(0) == :given_up
 
   sent = Switches.send.calls.map(call => (call.args.order, call.args.serial))
@@ -369,6 +339,6 @@ test "equal readings with lost ones between them don't settle a meter" {
     Switches.read_meter.answer_next(:timed_out)
   }
 
-  outcome = restore(parse("x,A,10,30,x,,").buildings, roomy, Pace.new(1))
+  outcome = Trial { listed: one_building(), limits: roomy }.restore()
   expect outcome.stage_of(0) == :unmetered
 }
