@@ -1,3 +1,8 @@
+const roomy = Limits { per_phase: 1000, imbalance: 1000 }
+const ordinary = Limits { per_phase: 100, imbalance: 100 }
+const narrow = Limits { per_phase: 50, imbalance: 50 }     // Two large surges have to take turns.
+const balanced = Limits { per_phase: 100, imbalance: 30 }  // A large surge needs the other phases.
+
 // Each building is a kind of its own, unless the test says otherwise.
 fn listed(
   name: Str,
@@ -49,16 +54,17 @@ test "a small building doesn't take the room that an urgent one is waiting for" 
     listed("kiosk", :a, 5, 5),
   ]
 
-  var dispatcher = Dispatcher.new(buildings, Limits { per_phase: 50, imbalance: 50 })
+  var dispatcher = Dispatcher.new(buildings, narrow)
   expect closed(dispatcher.begin()) == "pumps 40"
   expect dispatcher.settle(0, 40, 10) == "clinic 40"
   expect dispatcher.settle(1, 40, 20) == "kiosk 5"
 }
 
-test "a building that can never fit holds nobody up" {
+test "a building that can never fit holds nobody up, even if it's named" {
   buildings = [listed("tower", :a, 60, 90), listed("kiosk", :a, 5, 5), listed("cafe", :a, 5, 5)]
   limits = each(Limits { per_phase: 80, imbalance: 80 }, Limits { per_phase: 200, imbalance: 40 })
-  var dispatcher = Dispatcher.new(buildings, limits)
+  named: Size? = each(none, 0)
+  var dispatcher = Dispatcher.new(buildings, limits, named: named)
   expect closed(dispatcher.begin()) == "kiosk 5, cafe 5"
 }
 
@@ -72,7 +78,7 @@ test "the other phases are loaded first, to balance a large surge" {
     listed("small c", :c, 20, 25),
   ]
 
-  var dispatcher = Dispatcher.new(buildings, Limits { per_phase: 100, imbalance: 30 })
+  var dispatcher = Dispatcher.new(buildings, balanced)
   expect closed(dispatcher.begin()) == "small b 25, small c 25"
   expect dispatcher.settle(3, 25, 20) == ""
   expect dispatcher.settle(5, 25, 20) == "clinic 50"
@@ -80,14 +86,14 @@ test "the other phases are loaded first, to balance a large surge" {
 
 test "the first of a kind starts alone, and the rest go by what it drew" {
   buildings = [homes("x", :a), homes("y", :b), homes("z", :c)]
-  var dispatcher = Dispatcher.new(buildings, Limits { per_phase: 100, imbalance: 100 })
+  var dispatcher = Dispatcher.new(buildings, ordinary)
   expect closed(dispatcher.begin()) == "x 20"
   expect dispatcher.settle(0, 30, 10) == "y 30, z 30"
 }
 
 test "what a start settles at, or whether it settles, makes no difference to its kind" {
   buildings = [homes("x", :a), homes("y", :b)]
-  var dispatcher = Dispatcher.new(buildings, Limits { per_phase: 100, imbalance: 100 })
+  var dispatcher = Dispatcher.new(buildings, ordinary)
   _ = dispatcher.begin() + dispatcher.hear(0, :found_closed) + dispatcher.hear(0, :peaked(30))
   ending = each(News.settled(0), News.settled(10), News.settled(30), News.never_settled)
   expect closed(dispatcher.hear(0, ending)) == "y 30"
@@ -95,7 +101,7 @@ test "what a start settles at, or whether it settles, makes no difference to its
 
 test "a silent first of its kind keeps the rest waiting only while it's being checked" {
   buildings = [homes("x", :a), homes("y", :b)]
-  var dispatcher = Dispatcher.new(buildings, Limits { per_phase: 100, imbalance: 100 })
+  var dispatcher = Dispatcher.new(buildings, ordinary)
   _ = dispatcher.begin()
   expect closed(dispatcher.hear(0, :no_answer)) == ""
   expect closed(dispatcher.hear(0, :no_answer)) == "y 20"
@@ -103,7 +109,7 @@ test "a silent first of its kind keeps the rest waiting only while it's being ch
 
 test "nothing closes while a surge is above its prediction" {
   buildings = [listed("x", :a, 5, 20), listed("y", :b, 5, 30), listed("z", :b, 5, 30)]
-  var dispatcher = Dispatcher.new(buildings, Limits { per_phase: 50, imbalance: 50 })
+  var dispatcher = Dispatcher.new(buildings, narrow)
   expect closed(dispatcher.begin()) == "y 30, x 20"
   _ = dispatcher.hear(0, :found_closed) + dispatcher.hear(0, :peaked(25))
   expect dispatcher.settle(1, 30, 5) == ""
@@ -112,26 +118,26 @@ test "nothing closes while a surge is above its prediction" {
 
 test "a meter that showed nothing teaches nothing" {
   buildings = [homes("x", :a), homes("y", :b), homes("z", :c)]
-  var dispatcher = Dispatcher.new(buildings, Limits { per_phase: 100, imbalance: 100 })
+  var dispatcher = Dispatcher.new(buildings, ordinary)
   _ = dispatcher.begin() + dispatcher.hear(0, :found_closed)
   expect closed(dispatcher.hear(0, :never_settled)) == "y 20"
 }
 
 test "a start that drew nothing leaves its kind as it was, and still unmeasured" {
   buildings = [homes("x", :a), homes("y", :b), homes("z", :c)]
-  var dispatcher = Dispatcher.new(buildings, Limits { per_phase: 100, imbalance: 100 })
+  var dispatcher = Dispatcher.new(buildings, ordinary)
   _ = dispatcher.begin() + dispatcher.hear(0, :found_closed)
   expect closed(dispatcher.hear(0, :settled(0))) == "y 20"
 }
 
 test "a peak raises the building's own estimate before its meter settles" {
-  var dispatcher = Dispatcher.new([homes("x", :a)], Limits { per_phase: 100, imbalance: 100 })
+  var dispatcher = Dispatcher.new([homes("x", :a)], ordinary)
   _ = dispatcher.begin() + dispatcher.hear(0, :found_closed) + dispatcher.hear(0, :peaked(45))
   expect dispatcher.estimate(0) == 45
 }
 
 test "a building that draws more than predicted stays on if it fits" {
-  var dispatcher = Dispatcher.new([listed("x", :a, 5, 10)], Limits { per_phase: 50, imbalance: 50 })
+  var dispatcher = Dispatcher.new([listed("x", :a, 5, 10)], narrow)
   _ = dispatcher.begin()
   _ = dispatcher.settle(0, 50, 50)
   expect dispatcher.stage_of(0) == :on
@@ -139,7 +145,7 @@ test "a building that draws more than predicted stays on if it fits" {
 
 test "an overdrawn building counts in full until its switch is found open" {
   buildings = [listed("x", :a, 5, 40), listed("y", :a, 5, 20)]
-  var dispatcher = Dispatcher.new(buildings, Limits { per_phase: 50, imbalance: 50 })
+  var dispatcher = Dispatcher.new(buildings, narrow)
   expect closed(dispatcher.begin()) == "x 40"
   expect dispatcher.settle(0, 70, 60) == ""
   expect dispatcher.stage_of(0) == :opening
@@ -150,7 +156,7 @@ test "an overdrawn building counts in full until its switch is found open" {
 
 test "a building that was opened again gets another turn, by what it really drew" {
   buildings = [listed("x", :a, 5, 30), listed("y", :a, 5, 10)]
-  var dispatcher = Dispatcher.new(buildings, Limits { per_phase: 50, imbalance: 50 })
+  var dispatcher = Dispatcher.new(buildings, narrow)
   expect closed(dispatcher.begin()) == "x 30, y 10"
   _ = dispatcher.settle(1, 45, 25)
   expect closed(dispatcher.hear(1, :found_open)) == ""
@@ -158,8 +164,6 @@ test "a building that was opened again gets another turn, by what it really drew
 }
 
 fn log_of(rows: Str) -> Logbook { logbook.parse("name,peak,turn\n{rows}") }
-
-const roomy = Limits { per_phase: 1000, imbalance: 1000 }
 
 test "the first of a kind starts alone, whatever the logbook holds" {
   buildings = [homes("x", :a), homes("y", :b), homes("z", :c)]
@@ -271,13 +275,6 @@ test "a named building that's silent keeps the rest waiting only while it's bein
   expect closed(dispatcher.hear(2, :no_answer)) == "clinic 30, pumps 20"
 }
 
-test "a named building that can never fit holds nobody up" {
-  buildings = [listed("tower", :a, 60, 90), listed("kiosk", :a, 5, 5), listed("cafe", :a, 5, 5)]
-  limits = each(Limits { per_phase: 80, imbalance: 80 }, Limits { per_phase: 200, imbalance: 40 })
-  var dispatcher = Dispatcher.new(buildings, limits, named: 0)
-  expect closed(dispatcher.begin()) == "kiosk 5, cafe 5"
-}
-
 test "a named building that needs balance starts alone, as soon as the other phases give it" {
   buildings = [
     listed("lift", :a, 20, 50),
@@ -287,7 +284,7 @@ test "a named building that needs balance starts alone, as soon as the other pha
     listed("big c", :c, 20, 25),
   ]
 
-  var dispatcher = Dispatcher.new(buildings, Limits { per_phase: 100, imbalance: 30 }, named: 0)
+  var dispatcher = Dispatcher.new(buildings, balanced, named: 0)
   expect closed(dispatcher.begin()) == "big b 25, big c 25"
   expect dispatcher.settle(2, 25, 20) == ""
   expect dispatcher.settle(4, 25, 20) == "lift 50"
@@ -303,7 +300,7 @@ test "a named building that comes to fit waits for the starts that are under way
     listed("small c", :c, 10, 10),
   ]
 
-  var dispatcher = Dispatcher.new(buildings, Limits { per_phase: 100, imbalance: 30 }, named: 0)
+  var dispatcher = Dispatcher.new(buildings, balanced, named: 0)
   _ = dispatcher.begin()
   _ = dispatcher.settle(1, 25, 20)
   expect dispatcher.settle(3, 20, 5) == "small b 5, small c 10"
@@ -319,7 +316,7 @@ test "a named building that was opened again goes alone once more, when there's 
     listed("school", :c, 20, 25),
   ]
 
-  var dispatcher = Dispatcher.new(buildings, Limits { per_phase: 100, imbalance: 30 }, named: 0)
+  var dispatcher = Dispatcher.new(buildings, balanced, named: 0)
   _ = dispatcher.begin()
   expect dispatcher.settle(0, 45, 40) == "" and dispatcher.stage_of(0) == :opening
   expect closed(dispatcher.hear(0, :found_open)) == "bakery 25, school 25"
@@ -339,7 +336,7 @@ fn behind_a_lift() -> List<Building> {
 }
 
 test "a large surge holds up its phase only while the starts under way could balance it" {
-  var dispatcher = Dispatcher.new(behind_a_lift(), Limits { per_phase: 100, imbalance: 30 })
+  var dispatcher = Dispatcher.new(behind_a_lift(), balanced)
   expect closed(dispatcher.begin()) == "bakery 25, school 25"
   expect closed(dispatcher.hear(3, :no_answer)) == ""
 
@@ -354,7 +351,7 @@ test "a large surge holds up its phase only while the starts under way could bal
 test "a large surge with no way in still starts if room appears" {
   var buildings = behind_a_lift()
   buildings[3].amps = 5
-  var dispatcher = Dispatcher.new(buildings, Limits { per_phase: 100, imbalance: 30 })
+  var dispatcher = Dispatcher.new(buildings, balanced)
   expect closed(dispatcher.begin()) == "bakery 25, school 25, kiosk 5"
   expect dispatcher.settle(1, 5, 5) == "" and dispatcher.settle(2, 25, 25) == ""
   expect dispatcher.settle(3, 25, 25) == "lift 50"
@@ -363,15 +360,14 @@ test "a large surge with no way in still starts if room appears" {
 test "a way in goes by the estimate, and not the listed surge" {
   var buildings = behind_a_lift()
   buildings[0].surge = 30
-  limits = Limits { per_phase: 100, imbalance: 30 }
   (logged, group) = each((50, "bakery 25, school 25"), (51, "bakery 25, school 25, kiosk 5"))
-  var dispatcher = Dispatcher.new(buildings, limits, log_of("lift,{logged},"))
+  var dispatcher = Dispatcher.new(buildings, balanced, log_of("lift,{logged},"))
   expect closed(dispatcher.begin()) == group
 }
 
 test "the others stop going ahead of a named building once that can't bring it on" {
   buildings = behind_a_lift() + [listed("barber", :a, 5, 5), listed("cafe", :b, 5, 5)]
-  var dispatcher = Dispatcher.new(buildings, Limits { per_phase: 100, imbalance: 30 }, named: 0)
+  var dispatcher = Dispatcher.new(buildings, balanced, named: 0)
   expect closed(dispatcher.begin()) == "bakery 25, school 25"
   expect closed(dispatcher.hear(3, :no_answer)) == ""
   expect closed(dispatcher.hear(3, :no_answer)) == "kiosk 5, barber 5, cafe 5"
@@ -380,7 +376,7 @@ test "the others stop going ahead of a named building once that can't bring it o
 test "a named building that wasn't awaited still starts alone if room appears" {
   var buildings = behind_a_lift() + [listed("cafe", :b, 5, 10)]
   buildings[3].amps = 5
-  var dispatcher = Dispatcher.new(buildings, Limits { per_phase: 100, imbalance: 30 }, named: 0)
+  var dispatcher = Dispatcher.new(buildings, balanced, named: 0)
   expect closed(dispatcher.begin()) == "bakery 25, school 25, kiosk 5"
   expect dispatcher.settle(3, 25, 25) == "" and dispatcher.settle(2, 25, 25) == ""
   expect dispatcher.settle(1, 5, 5) == "lift 50"
@@ -396,7 +392,7 @@ test "in the outlook, starts have settled as listed, and what's being opened dra
     listed("opening", :c, 5, 10),
   ]
 
-  var dispatcher = Dispatcher.new(buildings, Limits { per_phase: 50, imbalance: 50 })
+  var dispatcher = Dispatcher.new(buildings, narrow)
   _ = dispatcher.begin() + dispatcher.hear(3, :no_answer) + dispatcher.hear(3, :no_answer)
   _ = dispatcher.settle(2, 10, 7) + dispatcher.settle(4, 60, 60)
   expect dispatcher.outlook() == Outlook {
