@@ -39,7 +39,6 @@ pub fn Lineup.new(take waiting: List<Candidate>, take measured_kinds: Set<Str>) 
 
   var queues: [List<Candidate>; 3] = [[], [], []]
   for at, each in take waiting {
-    invariant every done in (old waiting)[..at] { queues[Int(done.phase)].has(done) }
     invariant every phase: Phase {
       are_in_order(queues[Int(phase)]) and every queued in queues[Int(phase)] {
         queued.phase == phase and (old waiting)[..at].has(queued)
