@@ -47,7 +47,9 @@ fn Dispatcher.awaited(self) -> Size? {
   if @board.circuits[id].stage.is_busy { return id }
   if not @is_waiting(id) { return none }
   if @obstacle(@board.forecast(), id) is none { return id }
-  if Prospects.new(self).can_be_brought_on(@buildings[id].phase, @estimate(id)) { id } else { none }
+
+  prospects = Prospects.new(self, @lasting_loads())
+  if prospects.can_be_brought_on(@buildings[id].phase, @estimate(id)) { id } else { none }
 }
 
 // The named building starts alone once nothing is under way. Until it fits, others go ahead of it.
@@ -68,6 +70,7 @@ fn Dispatcher.close_for_named(edit self, id: Size) -> List<Start> {
 // One pass along the queue. A building that has to wait may hold up its phase, so that those behind
 // it can't take its room.
 data Walk {
+  lasting: Loads,          // No start changes these, so they're added up once.
   place: Size = 0,         // The next place to look at.
   held: List<Phase> = [],  // In the order that they came to be held up.
 }
@@ -85,10 +88,10 @@ fn Dispatcher.close_in_order(edit self) -> List<Start> {
   proved require not @was_stopped and not @has_unexpected_surge() and not @is_named_due()
   claim @has_only_cleared(old self) and not @is_named_due() and @overlooks_nobody()
 
-  var group = List<Start>(), walk = Walk {}
+  var group = List<Start>(), walk = Walk { lasting: @lasting_loads() }
   while @next_to_start(edit walk) is some(id) {
     invariant @has_only_cleared(old self) and not @is_named_due()
-    invariant @has_passed_fairly(walk.held, walk.place)
+    invariant @has_passed_fairly(walk.held, walk.place) and @carries(walk.lasting)
 
     if @try_close(id) is some(start) { group.push(start) }
   }
@@ -100,7 +103,8 @@ fn Dispatcher.close_in_order(edit self) -> List<Start> {
 
 // Walks on to the next building that may start now. The `match` says why each of the others waits.
 fn Dispatcher.next_to_start(self, edit walk: Walk) -> Size? {
-  proved require @has_passed_fairly(walk.held, walk.place)
+  proved require @has_passed_fairly(walk.held, walk.place) and @carries(walk.lasting)
+  claim walk.lasting == old walk.lasting
   claim if result is some(id) {
     walk.place > 0
       and walk.place <= @queue.size
@@ -112,7 +116,7 @@ fn Dispatcher.next_to_start(self, edit walk: Walk) -> Size? {
     @has_passed_fairly(walk.held, @queue.size)
   }
 
-  var prospects = Prospects.new(self)
+  var prospects = Prospects.new(self, walk.lasting)
   while walk.place < @queue.size {
     invariant @has_passed_fairly(walk.held, walk.place)
 

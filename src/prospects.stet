@@ -18,15 +18,19 @@ type Prospects {
   room_now: Loads? = none,
   widest_room_by_phase: Map<Phase, Int> = Map(),
 }
-  claim every phase: Phase {
-    @lasting.on(phase) <= board.most_on(@run.board.circuits, phase)
-  }
+  claim @run.carries(@lasting)
   claim if @room_now is some(room) { @run.board.has_just_this_room(room) }
 
-fn Prospects.new(run: Dispatcher) -> Prospects {
+// The board counts at least these loads.
+spec fn Dispatcher.carries(self, loads: Loads) -> Bool {
+  every phase: Phase { loads.on(phase) <= board.most_on(@board.circuits, phase) }
+}
+
+fn Prospects.new(run: Dispatcher, lasting: Loads) -> Prospects {
+  proved require run.carries(lasting)
   claim identical(result.run, run)
 
-  Prospects { run, lasting: run.lasting_loads() }
+  Prospects { run, lasting }
 }
 
 fn Prospects.of(edit self, phase: Phase, surge: Int) -> Prospect {
@@ -70,7 +74,7 @@ fn Prospects.is_hopeless(self, phase: Phase, surge: Int) -> Bool {
 
 // The loads that no news will take away.
 fn Dispatcher.lasting_loads(self) -> Loads {
-  claim every phase: Phase { result.on(phase) <= board.most_on(@board.circuits, phase) }
+  claim @carries(result)
   claim if @is_finished() {
     every phase: Phase { result.on(phase) == board.most_on(@board.circuits, phase) }
   }
